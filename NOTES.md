@@ -1,0 +1,28 @@
+# Notes
+
+## Open questions about the spec
+1. **When is a zone not hot enough?** The spec has that reason, but gives a lot only a maximum
+   temperature. So a lot may also name the least that it needs, as `min_temperature`. Without one,
+   any zone up to its rating will do, however cold.
+2. **What is the reason when every zone is too hot?** None of the spec's three says so, and "no zone
+   hot enough" would send a planner the wrong way. There is a fourth, `no_zone_cool_enough`.
+3. **Is a slot's weight limit for one moment or for the whole plan?** Lots never share a slot at the
+   same time, yet the spec limits their total. The limit is on all the lots that one plan puts in the
+   slot, even one after another. That is safe under both readings, but may refuse more lots.
+4. **Is a due time a deadline?** The spec has no rule and no reason for lateness, and refusing an
+   overdue lot would only make it later. So due times set the order, and a lot that can't finish in
+   time is still seated, and marked `is_late`.
+5. **What does a sign-off cover?** The spec only names its reference. One that covered any lot at any
+   heat could put a composite in a hardening furnace, so each also names its lot, and the hottest
+   setpoint that the engineer allows.
+
+## Rules that must always hold
+1. My lot never goes in a zone hotter than its rating, unless I call the marked entry point with a
+   sign-off for that lot and that heat. Each such placement carries its reference, and no other does.
+2. No two lots are in one slot in the same minute.
+3. A lot stays for exactly its dwell, in minutes when its slot is free, in a zone that's hot enough.
+4. The lots in a slot never weigh more in total than its limit.
+5. Every lot that I send comes back once: placed or refused with a reason, never both.
+6. The reason is true, so a lot is never refused while the plan leaves room for it.
+
+## Other rules that a user would notice
