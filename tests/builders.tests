@@ -1,0 +1,29 @@
+// Short ways to write the parts of a request.
+
+import ovenslots { Degrees, Dwell, Grams, Lot, Minute, Slot, Window, Zone }
+
+pub fn zone(id: Str, setpoint: Degrees) -> Zone { Zone { id, setpoint } }
+
+pub fn windows(spans: [(Minute, Minute)]) -> List<Window> {
+  spans.map(((start, end)) => Window { start, end })
+}
+
+pub fn slot(
+  id: Str,
+  zone_id: Str,
+  free: [(Minute, Minute)] = [(0, 480)],
+  limit: Grams = 1000,
+) -> Slot {
+  Slot { id, zone: zone_id, free: windows(free), weight_limit: limit }
+}
+
+pub fn lot(
+  id: Str,
+  rating: Degrees = 200,
+  needs: Degrees? = none,
+  dwell: Dwell = 60,
+  weight: Grams = 100,
+  due: Minute = 480,
+) -> Lot {
+  Lot { id, rating, min_temperature: needs, dwell, weight, due }
+}
