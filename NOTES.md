@@ -26,3 +26,9 @@
 6. The reason is true, so a lot is never refused while the plan leaves room for it.
 
 ## Other rules that a user would notice
+- Lots that are due at the same minute are seated in the request's order.
+- Of the seats that it may have, a lot takes one that finishes on time, or else the least late. Then it
+  takes the hottest zone, the earliest finish, the slot with the least weight left, and the first listed.
+- Ids are compared exactly, so `a` and `A` are different. A zone, a slot and a lot may share one.
+- If a lot's zones have no slots, the reason is `no_slot_long_enough`. If there are no zones at all, it's
+  `no_zone_hot_enough`.

@@ -5,6 +5,9 @@ pub module
 must not panic
 must terminate
 
+import ./src/seating
+import ./src/validation
+
 // Whole degrees, on one scale for the whole request.
 pub type Degrees = Int
 
@@ -43,6 +46,44 @@ pub data Lot {
 
 pub data Request { zones: List<Zone>, slots: List<Slot>, lots: List<Lot> }
 
+// The lot is in the slot from `start` up to `end`, when the next one may go in.
+pub data Placement {
+  lot: Text,
+  slot: Text,
+  zone: Text,
+  start: Minute,
+  end: Minute,
+  // Whether it ends after the lot's due time.
+  is_late: Bool,
+}
+
+// Why a lot wasn't seated. A zone suits a lot if it's neither too cold nor too hot for it.
+pub type Reason =
+  // No zone reaches the lot's minimum temperature.
+  | no_zone_hot_enough
+  // Some do, but each of them is hotter than the lot may go.
+  | no_zone_cool_enough
+  // The zones that suit it have slots, but none of those can take its weight.
+  | too_heavy
+  // No slot that suits it and can take its weight has its dwell left in one stretch.
+  | no_slot_long_enough
+
+Reason is Shown {
+  fn text(self) -> Text {
+    match self {
+      :no_zone_hot_enough => "no zone hot enough"
+      :no_zone_cool_enough => "no zone cool enough"
+      :too_heavy => "too heavy"
+      :no_slot_long_enough => "no slot long enough"
+    }
+  }
+}
+
+pub data Refusal { lot: Text, reason: Reason }
+
+// Both lists are in order of the lots' due times.
+pub data Plan { placements: List<Placement>, refusals: List<Refusal> }
+
 // A mistake that leaves a request without one clear meaning. Each case holds the id at fault.
 pub type RequestError =
   | duplicate_zone(Text)
@@ -59,4 +100,10 @@ RequestError is Shown {
       :unknown_zone(id) => "a slot is in zone {id}, which isn't in the request"
     }
   }
+}
+
+// Seats the lots, earliest due first, and never in a zone that's hotter than a lot's rating.
+pub fn assign(request: Request) -> Plan fails RequestError uses nothing {
+  validation.check_request(request)
+  seating.seat_lots(request)
 }

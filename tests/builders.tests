@@ -1,6 +1,6 @@
-// Short ways to write the parts of a request.
+// Short ways to write the parts of a request, and to read a plan.
 
-import ovenslots { Degrees, Dwell, Grams, Lot, Minute, Slot, Window, Zone }
+import ovenslots { Degrees, Dwell, Grams, Lot, Minute, Plan, Slot, Window, Zone }
 
 pub fn zone(id: Str, setpoint: Degrees) -> Zone { Zone { id, setpoint } }
 
@@ -26,4 +26,10 @@ pub fn lot(
   due: Minute = 480,
 ) -> Lot {
   Lot { id, rating, min_temperature: needs, dwell, weight, due }
+}
+
+// Returns a line for each placement, and then one for each refusal.
+pub fn summary(plan: Plan) -> List<Text> {
+  placed = plan.placements.map(each => "{each.lot} in {each.slot} {each.start}..{each.end}")
+  placed + plan.refusals.map(each => "{each.lot}: {each.reason}")
 }
