@@ -46,6 +46,10 @@ pub data Lot {
 
 pub data Request { zones: List<Zone>, slots: List<Slot>, lots: List<Lot> }
 
+// An engineer's permission to cure one lot above its rating, at a setpoint of at most `up_to`.
+// Several may have the same reference.
+pub data SignOff { lot: Text, reference: Text, up_to: Degrees }
+
 // The lot is in the slot from `start` up to `end`, when the next one may go in.
 pub data Placement {
   lot: Text,
@@ -55,6 +59,8 @@ pub data Placement {
   end: Minute,
   // Whether it ends after the lot's due time.
   is_late: Bool,
+  // The sign-off's reference if the zone is hotter than the lot's rating, and otherwise none.
+  sign_off: Text?,
 }
 
 // Why a lot wasn't seated. A zone suits a lot if it's neither too cold nor too hot for it.
@@ -90,6 +96,10 @@ pub type RequestError =
   | duplicate_slot(Text)
   | duplicate_lot(Text)
   | unknown_zone(Text)
+  // These are about sign-offs, and hold the lot's id.
+  | duplicate_sign_off(Text)
+  | unknown_lot(Text)
+  | blank_reference(Text)
 
 RequestError is Shown {
   fn text(self) -> Text {
@@ -98,6 +108,9 @@ RequestError is Shown {
       :duplicate_slot(id) => "two slots have the id {id}"
       :duplicate_lot(id) => "two lots have the id {id}"
       :unknown_zone(id) => "a slot is in zone {id}, which isn't in the request"
+      :duplicate_sign_off(id) => "lot {id} has two sign-offs"
+      :unknown_lot(id) => "a sign-off is for lot {id}, which isn't in the request"
+      :blank_reference(id) => "the sign-off for lot {id} has a blank reference"
     }
   }
 }
@@ -105,5 +118,16 @@ RequestError is Shown {
 // Seats the lots, earliest due first, and never in a zone that's hotter than a lot's rating.
 pub fn assign(request: Request) -> Plan fails RequestError uses nothing {
   validation.check_request(request)
-  seating.seat_lots(request)
+  seating.seat_lots(request, [])
+}
+
+// Like `assign`, but a lot that has a sign-off, and finds no seat within its rating, goes in the
+// coolest hotter zone that has room and that the sign-off allows.
+pub restricted fn assign_above_rating(request: Request, sign_offs: [SignOff]) -> Plan
+    fails RequestError uses nothing {
+  weakens "A signed-off lot may be put in a zone hotter than its rating, which can ruin its parts."
+
+  validation.check_request(request)
+  validation.check_sign_offs(sign_offs, request.lots)
+  seating.seat_lots(request, sign_offs)
 }

@@ -1,6 +1,6 @@
-// Rejects a request whose ids don't each name exactly one thing.
+// Rejects ids that don't each name exactly one thing, and sign-offs that can't be traced.
 
-import /ovenslots { Request, RequestError }
+import /ovenslots { Lot, Request, RequestError, SignOff }
 
 pub fn check_request(request: Request) {
   zone_ids = request.zones.map(zone => zone.id)
@@ -12,6 +12,18 @@ pub fn check_request(request: Request) {
 
   for slot in request.slots {
     if not zone_ids.has(slot.zone) { fail RequestError.unknown_zone(slot.zone) }
+  }
+}
+
+pub fn check_sign_offs(sign_offs: [SignOff], lots: [Lot]) {
+  signed_ids = sign_offs.map(sign_off => sign_off.lot)
+  if first_repeat(signed_ids) is some(id) { fail RequestError.duplicate_sign_off(id) }
+
+  lot_ids = Set.of(lots.map(lot => lot.id))
+  for sign_off in sign_offs {
+    // A mistyped id would otherwise lose the sign-off without a word.
+    if not lot_ids.has(sign_off.lot) { fail RequestError.unknown_lot(sign_off.lot) }
+    if sign_off.reference.is_blank() { fail RequestError.blank_reference(sign_off.lot) }
   }
 }
 

@@ -9,8 +9,17 @@ fn outcome(slots: [Slot], lots: [Lot]) -> List<Text> { summary(assign(shop(slots
 
 test "a placement names its lot, slot and zone, and lasts the dwell" {
   plan = assign(shop([slot("s", "hot", [(30, 480)])], [lot("a", dwell: 45)]))
-  expect plan.placements
-    == [Placement { lot: "a", slot: "s", zone: "hot", start: 30, end: 75, is_late: false }]
+  expect plan.placements == [
+    Placement {
+      lot: "a",
+      slot: "s",
+      zone: "hot",
+      start: 30,
+      end: 75,
+      is_late: false,
+      sign_off: none,
+    },
+  ]
   expect plan.refusals.is_empty()
 }
 

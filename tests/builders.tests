@@ -30,6 +30,10 @@ pub fn lot(
 
 // Returns a line for each placement, and then one for each refusal.
 pub fn summary(plan: Plan) -> List<Text> {
-  placed = plan.placements.map(each => "{each.lot} in {each.slot} {each.start}..{each.end}")
+  placed = plan.placements.map(each => {
+    under = if each.sign_off is some(reference) { " under {reference}" } else { "" }
+    "{each.lot} in {each.slot} {each.start}..{each.end}{under}"
+  })
+
   placed + plan.refusals.map(each => "{each.lot}: {each.reason}")
 }
