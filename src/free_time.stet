@@ -1,6 +1,6 @@
 // Turns a slot's free windows into its unbroken stretches of free time.
 
-import /ovenslots { Window }
+import ../ovenslots { Window }
 
 // Joins the windows that touch or overlap, so that a lot can stay across them, and so that no
 // minute can be booked twice. The result is in order of time.

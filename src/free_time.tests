@@ -1,4 +1,4 @@
-import /tests/builders { windows }
+import ../tests/builders { windows }
 
 test "windows that touch, overlap or repeat become one stretch" {
   expect stretches(windows([(0, 60), (60, 120)])) == windows([(0, 120)])

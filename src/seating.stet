@@ -1,6 +1,6 @@
 // Seats lots one at a time, each in the best place that the earlier ones have left.
 
-import /ovenslots {
+import ../ovenslots {
   Degrees, Grams, Lot, Minute, Placement, Plan, Reason, Refusal, Request, SignOff, Slot, Window,
   Zone,
 }

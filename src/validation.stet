@@ -1,6 +1,6 @@
 // Rejects ids that don't each name exactly one thing, and sign-offs that can't be traced.
 
-import /ovenslots { Lot, Request, RequestError, SignOff }
+import ../ovenslots { Lot, Request, RequestError, SignOff }
 
 pub fn check_request(request: Request) {
   zone_ids = request.zones.map(zone => zone.id)

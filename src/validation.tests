@@ -1,4 +1,4 @@
-import /tests/builders { lot, slot, zone }
+import ../tests/builders { lot, slot, zone }
 
 fn sound_request() -> Request {
   Request { zones: [zone("z", 180)], slots: [slot("s", "z")], lots: [lot("a"), lot("b")] }
