@@ -1,0 +1,146 @@
+// Compares the planner with a slow one that tries every minute of every slot.
+
+import ovenslots {
+  Lot, Placement, Plan, Reason, Refusal, Request, SignOff, Slot, assign, assign_above_rating,
+}
+import random
+import ./builders { lot, slot, zone }
+
+const last_minute = 40
+
+// The numbers are small and few, so that ties, exact fits and full slots are common.
+fn random_shop(seed: u64) -> (Request, List<SignOff>) {
+  var rng = random.new(seed)
+  var request = Request { zones: [], slots: [], lots: [] }, sign_offs = List<SignOff>()
+  for z in 0..rng.below(5) {
+    request.zones.push(zone("z{z}", rng.below(5)))
+    for s in 0..rng.below(3) {
+      var free = List<(Int, Int)>()
+      for _ in 0..rng.below(5) {
+        start = rng.below(30)
+        free.push((start, start + rng.below(last_minute - 29)))
+      }
+
+      request.slots.push(slot("s{z}.{s}", "z{z}", free, rng.below(16)))
+    }
+  }
+
+  rng.shuffle(edit request.slots)
+  for n in 0..rng.below(16) {
+    needs: Int? = if rng.below(2) == 0 { none } else { rng.below(5) }
+    request.lots.push(
+      lot("l{n}", rng.below(5), needs, 1 + rng.below(8), rng.below(6), rng.below(last_minute))
+    )
+    if rng.below(3) == 0 {
+      sign_offs.push(SignOff { lot: "l{n}", reference: "ref{n}", up_to: rng.below(5) })
+    }
+  }
+
+  (request, sign_offs)
+}
+
+fn setpoint_of(request: Request, place: Slot) -> Int {
+  request.zones.filter(each => each.id == place.zone)[0].setpoint
+}
+
+fn spare_grams(request: Request, plan: Plan, place: Slot) -> Int {
+  inside = request.lots.filter(
+    part => plan.placements.any(each => each.lot == part.id and each.slot == place.id)
+  )
+  place.weight_limit - inside.sum(part => Int(part.weight))
+}
+
+fn is_open(plan: Plan, place: Slot, start: Int, end: Int) -> Bool {
+  for minute in start..end {
+    if not place.free.any(window => window.start <= minute < window.end) { return false }
+    if plan.placements.any(each => each.slot == place.id and each.start <= minute < each.end) {
+      return false
+    }
+  }
+
+  true
+}
+
+fn add_slowly(edit plan: Plan, request: Request, part: Lot, sign_off: SignOff?) {
+  hot_enough =
+    request.zones.filter(each => each.setpoint >= (part.min_temperature else each.setpoint))
+  allowed = hot_enough.filter(
+    each => each.setpoint <= part.rating
+      or (sign_off is some(signed) and each.setpoint <= signed.up_to)
+  )
+  suitable = request.slots.filter(place => allowed.any(each => each.id == place.zone))
+  strong = suitable.filter(place => part.weight <= spare_grams(request, plan, place))
+
+  var options = List<(List<Int>, Placement)>()
+  for place in strong {
+    setpoint = setpoint_of(request, place)
+    degrees_over = max(setpoint - part.rating, 0)
+    for start in 0..last_minute {
+      end = start + part.dwell
+      if not is_open(plan, place, start, end) { continue }
+      minutes_late = max(end - part.due, 0)
+      options.push(
+        (
+          [degrees_over, minutes_late, -setpoint, end, spare_grams(request, plan, place)],
+          Placement {
+            lot: part.id,
+            slot: place.id,
+            zone: place.zone,
+            start,
+            end,
+            is_late: minutes_late > 0,
+            sign_off: if degrees_over > 0 { sign_off?.reference } else { none },
+          },
+        )
+      )
+    }
+  }
+
+  if options.min_by(option => option.0) is some((_, best)) {
+    plan.placements.push(best)
+    return
+  }
+
+  reason: Reason = if hot_enough.is_empty() {
+    :no_zone_hot_enough
+  } else if allowed.is_empty() {
+    :no_zone_cool_enough
+  } else if strong.is_empty() and not suitable.is_empty() {
+    :too_heavy
+  } else {
+    :no_slot_long_enough
+  }
+
+  plan.refusals.push(Refusal { lot: part.id, reason })
+}
+
+fn plan_slowly(request: Request, sign_offs: [SignOff]) -> Plan {
+  var plan = Plan { placements: [], refusals: [] }
+  for due in 0..last_minute {
+    for part in request.lots.filter(each => each.due == due) {
+      add_slowly(edit plan, request, part, sign_offs.first_where(each => each.lot == part.id))
+    }
+  }
+
+  plan
+}
+
+test "both entry points agree with the slow planner" (seed: u64) {
+  (request, sign_offs) = random_shop(seed)
+  expect assign(request) == plan_slowly(request, [])
+  expect assign_above_rating(request, sign_offs) == plan_slowly(request, sign_offs)
+}
+
+test "the random shops reach every reason, late lots and sign-offs" {
+  var placements = List<Placement>(), refusals = List<Refusal>()
+  for seed in 0..100 {
+    (request, sign_offs) = random_shop(u64(seed))
+    plan = plan_slowly(request, sign_offs)
+    placements.append(plan.placements)
+    refusals.append(plan.refusals)
+  }
+
+  for reason in Reason.all { expect refusals.count(each => each.reason == reason) >= 10 }
+  expect placements.count(each => each.is_late) >= 10
+  expect placements.count(each => each.sign_off is not none) >= 10
+}
