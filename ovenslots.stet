@@ -2,9 +2,11 @@
 
 pub module
 
+must be proved
 must not panic
 must terminate
 
+import ./rules
 import ./src/seating
 import ./src/validation
 
@@ -117,6 +119,8 @@ RequestError is Shown {
 
 // Seats the lots, earliest due first, and never in a zone that's hotter than a lot's rating.
 pub fn assign(request: Request) -> Plan fails RequestError uses nothing {
+  claim succeeds == rules.is_sound(request)
+
   validation.check_request(request)
   seating.seat_lots(request, [])
 }
@@ -126,6 +130,8 @@ pub fn assign(request: Request) -> Plan fails RequestError uses nothing {
 pub restricted fn assign_above_rating(request: Request, sign_offs: [SignOff]) -> Plan
     fails RequestError uses nothing {
   weakens "A signed-off lot may be put in a zone hotter than its rating, which can ruin its parts."
+
+  claim succeeds == (rules.is_sound(request) and rules.are_traceable(sign_offs, request.lots))
 
   validation.check_request(request)
   validation.check_sign_offs(sign_offs, request.lots)

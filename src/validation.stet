@@ -1,8 +1,11 @@
 // Rejects ids that don't each name exactly one thing, and sign-offs that can't be traced.
 
 import ../ovenslots { Lot, Request, RequestError, SignOff }
+import ../rules
 
 pub fn check_request(request: Request) {
+  claim succeeds == rules.is_sound(request)
+
   zone_ids = request.zones.map(zone => zone.id)
   slot_ids = request.slots.map(slot => slot.id)
   lot_ids = request.lots.map(lot => lot.id)
@@ -16,6 +19,8 @@ pub fn check_request(request: Request) {
 }
 
 pub fn check_sign_offs(sign_offs: [SignOff], lots: [Lot]) {
+  claim succeeds == rules.are_traceable(sign_offs, lots)
+
   signed_ids = sign_offs.map(sign_off => sign_off.lot)
   if first_repeat(signed_ids) is some(id) { fail RequestError.duplicate_sign_off(id) }
 
@@ -28,8 +33,13 @@ pub fn check_sign_offs(sign_offs: [SignOff], lots: [Lot]) {
 }
 
 fn first_repeat(ids: [Text]) -> Text? {
+  claim (result is none) == rules.are_distinct(ids)
+
   var seen = Set<Text>()
-  for id in ids {
+  for at, id in ids {
+    invariant every other: Text { seen.has(other) == ids[..at].has(other) }
+    invariant rules.are_distinct(ids[..at])
+
     if seen.has(id) { return id }
     seen.add(id)
   }
