@@ -120,6 +120,7 @@ RequestError is Shown {
 // Seats the lots, earliest due first, and never in a zone that's hotter than a lot's rating.
 pub fn assign(request: Request) -> Plan fails RequestError uses nothing {
   claim succeeds == rules.is_sound(request)
+  claim if succeeds { rules.is_safe(request, [], result.placements) }
 
   validation.check_request(request)
   seating.seat_lots(request, [])
@@ -132,6 +133,7 @@ pub restricted fn assign_above_rating(request: Request, sign_offs: [SignOff]) ->
   weakens "A signed-off lot may be put in a zone hotter than its rating, which can ruin its parts."
 
   claim succeeds == (rules.is_sound(request) and rules.are_traceable(sign_offs, request.lots))
+  claim if succeeds { rules.is_safe(request, sign_offs, result.placements) }
 
   validation.check_request(request)
   validation.check_sign_offs(sign_offs, request.lots)

@@ -3,7 +3,7 @@
 
 pub module
 
-import ./ovenslots { Lot, Request, SignOff, Window }
+import ./ovenslots { Lot, Placement, Request, SignOff, Slot, Window, Zone }
 
 pub spec fn are_distinct(ids: [Text]) -> Bool {
   every i in 0..ids.size {
@@ -30,4 +30,88 @@ pub spec fn are_traceable(sign_offs: [SignOff], lots: [Lot]) -> Bool {
 
 pub spec fn covers(windows: [Window], minute: Int) -> Bool {
   any window in windows { window.start <= minute < window.end }
+}
+
+// A placement is above its lot's rating only under a sign-off for that lot and that heat, whose
+// reference it carries. No other placement carries one.
+pub spec fn respects_rating(request: Request, sign_offs: [SignOff], placed: Placement) -> Bool {
+  every lot in request.lots {
+    every zone in request.zones {
+      if lot.id == placed.lot and zone.id == placed.zone {
+        if zone.setpoint <= lot.rating {
+          placed.sign_off is none
+        } else {
+          any signed in sign_offs {
+            signed.lot == lot.id
+              and zone.setpoint <= signed.up_to
+              and placed.sign_off == signed.reference
+          }
+        }
+      }
+    }
+  }
+}
+
+// A placement is for a lot of the request. It lasts exactly the dwell, in a zone that's hot enough,
+// and says whether it's late.
+pub spec fn cures_lot(request: Request, placed: Placement) -> Bool {
+  any lot in request.lots {
+    lot.id == placed.lot
+      and placed.end - placed.start == lot.dwell
+      and placed.is_late == (placed.end > lot.due)
+      and any zone in request.zones { zone.id == placed.zone and reaches_minimum(zone, lot) }
+  }
+}
+
+pub spec fn reaches_minimum(zone: Zone, lot: Lot) -> Bool {
+  if lot.min_temperature is some(minimum) { minimum <= zone.setpoint }
+}
+
+// A placement is in a slot of the request, names that slot's zone, and uses only its free minutes.
+pub spec fn is_in_free_slot(request: Request, placed: Placement) -> Bool {
+  any slot in request.slots {
+    slot.id == placed.slot
+      and slot.zone == placed.zone
+      and every minute in placed.start..placed.end { covers(slot.free, minute) }
+  }
+}
+
+// No two placements share a slot over overlapping minutes.
+pub spec fn never_overlap(placements: [Placement]) -> Bool {
+  every i, a in placements {
+    every b in placements[..i] {
+      if a.slot == b.slot { a.end <= b.start or b.end <= a.start }
+    }
+  }
+}
+
+pub spec fn weight_of(lots: [Lot], id: Text) -> Int {
+  if lots.first_where(lot => lot.id == id) is some(lot) { lot.weight } else { 0 }
+}
+
+// The total weight of the lots that are placed in a slot, at whatever time.
+pub spec fn load(lots: [Lot], placements: [Placement], slot: Slot) -> Int {
+  placements.sum(placed => if placed.slot == slot.id { weight_of(lots, placed.lot) } else { 0 })
+}
+
+pub spec fn is_taken(placements: [Placement], slot: Slot, minute: Int) -> Bool {
+  any placed in placements {
+    placed.slot == slot.id and placed.start <= minute < placed.end
+  }
+}
+
+// The slot is free in that minute, and no lot has been put in it.
+pub spec fn is_open(placements: [Placement], slot: Slot, minute: Int) -> Bool {
+  covers(slot.free, minute) and not is_taken(placements, slot, minute)
+}
+
+// All that has to be true for the ovens to be loaded as the placements say.
+pub spec fn is_safe(request: Request, sign_offs: [SignOff], placements: [Placement]) -> Bool {
+  never_overlap(placements)
+    and (every slot in request.slots { load(request.lots, placements, slot) <= slot.weight_limit })
+    and every placed in placements {
+      respects_rating(request, sign_offs, placed)
+        and cures_lot(request, placed)
+        and is_in_free_slot(request, placed)
+    }
 }

@@ -4,7 +4,10 @@ import ../ovenslots {
   Degrees, Grams, Lot, Minute, Placement, Plan, Reason, Refusal, Request, SignOff, Slot, Window,
   Zone,
 }
+import ../rules
 import ./free_time
+
+part proofs/seating
 
 // What a slot still has to offer. Lots fill each gap from its start.
 type Room { setpoint: Degrees, grams_left: Grams, gaps: List<Window> }
@@ -12,25 +15,66 @@ type Room { setpoint: Degrees, grams_left: Grams, gaps: List<Window> }
 // A place where a lot fits, as positions in the list of rooms and in that room's gaps.
 type Seat { room: Size, gap: Size }
 
+// The room is exactly what the placements have left of the slot.
+spec fn is_left_of(room: Room, slot: Slot, request: Request, placements: [Placement]) -> Bool {
+  (every zone in request.zones {
+    if zone.id == slot.zone { zone.setpoint == room.setpoint }
+  })
+    and room.grams_left == slot.weight_limit - rules.load(request.lots, placements, slot)
+    and free_time.are_apart(room.gaps)
+    and every minute: Int {
+      rules.covers(room.gaps, minute) == rules.is_open(placements, slot, minute)
+    }
+}
+
+spec fn are_left(rooms: [Room], request: Request, placements: [Placement]) -> Bool {
+  rooms.size == request.slots.size
+    and every at, slot in request.slots { is_left_of(rooms[at], slot, request, placements) }
+}
+
+spec fn is_sign_off_for(found: SignOff?, lot: Lot, sign_offs: [SignOff]) -> Bool {
+  (if found is some(signed) { signed.lot == lot.id and sign_offs.has(signed) })
+    and every signed in sign_offs {
+      if signed.lot == lot.id { found == signed }
+    }
+}
+
+spec fn fits(room: Room, gap: Int, lot: Lot, ceiling: Degrees) -> Bool {
+  suits(room.setpoint, lot, ceiling)
+    and lot.weight <= room.grams_left
+    and 0 <= gap < room.gaps.size
+    and room.gaps[gap].start + lot.dwell <= room.gaps[gap].end
+}
+
 pub fn seat_lots(request: Request, sign_offs: [SignOff]) -> Plan {
+  proved require rules.is_sound(request), rules.are_traceable(sign_offs, request.lots)
+  claim rules.is_safe(request, sign_offs, result.placements)
+
   sign_off_by_lot = Map.of(sign_offs, each => (each.lot, each))
-  var rooms = request.slots.map(slot => empty_room(slot, request.zones))
+  var rooms = empty_rooms(request)
   var plan = Plan { placements: [], refusals: [] }
-  for lot in request.lots.sorted_by(each => each.due) {
+  queue = request.lots.sorted_by(each => each.due)
+  for lot in queue {
+    invariant are_left(rooms, request, plan.placements)
+    invariant rules.is_safe(request, sign_offs, plan.placements)
+
     sign_off = sign_off_by_lot.get(lot.id)
-    ceiling = if sign_off is some(signed) { max(lot.rating, signed.up_to) } else { lot.rating }
+    ceiling = ceiling_of(lot, sign_off)
     if best_seat(rooms, lot, ceiling) is some(seat) {
-      slot = request.slots[seat.room]
-      Window { start, end } = rooms[seat.room].book(seat.gap, lot)
-      plan.placements.push(Placement {
-        lot: lot.id,
-        slot: slot.id,
-        zone: slot.zone,
-        start,
-        end,
-        is_late: end > lot.due,
-        sign_off: if rooms[seat.room].setpoint > lot.rating { sign_off?.reference } else { none },
-      })
+      spec before = rooms
+      placed = rooms[seat.room].book(seat.gap, request.slots[seat.room], lot, sign_off)
+      proof booking_keeps_rooms(request, plan.placements, before, rooms, seat, lot, placed)
+      proof booking_is_safe(
+        request,
+        sign_offs,
+        plan.placements,
+        before[seat.room],
+        seat,
+        lot,
+        sign_off,
+        placed,
+      )
+      plan.placements.push(placed)
     } else {
       plan.refusals.push(Refusal {
         lot: lot.id,
@@ -42,24 +86,53 @@ pub fn seat_lots(request: Request, sign_offs: [SignOff]) -> Plan {
   plan
 }
 
-fn empty_room(slot: Slot, zones: [Zone]) -> Room {
-  zone = zones.first_where(each => each.id == slot.zone) else panic("validation found the zone")
-  Room {
-    setpoint: zone.setpoint,
-    grams_left: slot.weight_limit,
-    gaps: free_time.stretches(slot.free),
+fn empty_rooms(request: Request) -> List<Room> {
+  proved require rules.is_sound(request)
+  claim are_left(result, request, [])
+
+  var rooms = List<Room>()
+  for at, slot in request.slots {
+    invariant rooms.size == at
+    invariant every i in 0..at { is_left_of(rooms[i], request.slots[i], request, []) }
+
+    zone = request.zones.first_where(each => each.id == slot.zone)
+      else panic("validation found the zone")
+    gaps = free_time.stretches(slot.free)
+    rooms.push(Room { setpoint: zone.setpoint, grams_left: slot.weight_limit, gaps })
+  }
+
+  rooms
+}
+
+// The hottest setpoint that the lot may go in.
+fn ceiling_of(lot: Lot, sign_off: SignOff?) -> Degrees {
+  if sign_off is some(signed) { max(lot.rating, signed.up_to) } else { lot.rating }
+}
+
+// Puts the lot at the start of a gap, and takes its dwell and weight out of the room.
+fn Room.book(edit self, gap: Size, slot: Slot, lot: Lot, sign_off: SignOff?) -> Placement {
+  proved require fits(self, gap, lot, ceiling_of(lot, sign_off))
+
+  start = @gaps[gap].start
+  end = start + lot.dwell
+  @gaps[gap] = Window { start: end, end: @gaps[gap].end }
+  @grams_left -= lot.weight
+  Placement {
+    lot: lot.id,
+    slot: slot.id,
+    zone: slot.zone,
+    start,
+    end,
+    is_late: end > lot.due,
+    sign_off: if @setpoint > lot.rating { sign_off?.reference } else { none },
   }
 }
 
-// Takes the lot's weight and dwell out of the room, and returns the minutes that it gets.
-fn Room.book(edit self, gap: Size, lot: Lot) -> Window {
-  Window { start, end } = @gaps[gap]
-  @gaps[gap] = Window { start: start + lot.dwell, end }
-  @grams_left -= lot.weight
-  Window { start, end: start + lot.dwell }
-}
-
 fn best_seat(rooms: [Room], lot: Lot, ceiling: Degrees) -> Seat? {
+  claim if result is some(seat) {
+    seat.room < rooms.size and fits(rooms[seat.room], seat.gap, lot, ceiling)
+  }
+
   var best: Seat? = none, best_rank: Rank? = none
   for at, room in rooms {
     if not suits(room.setpoint, lot, ceiling) or room.grams_left < lot.weight { continue }
@@ -113,7 +186,6 @@ fn is_hot_enough(setpoint: Degrees, lot: Lot) -> Bool {
   if lot.min_temperature is some(least) { setpoint >= least } else { true }
 }
 
-// The ceiling is the lot's rating, or what its sign-off raises that to.
 fn suits(setpoint: Degrees, lot: Lot, ceiling: Degrees) -> Bool {
   is_hot_enough(setpoint, lot) and setpoint <= ceiling
 }

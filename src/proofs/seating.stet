@@ -1,0 +1,124 @@
+// The reasons why each step of `seat_lots` keeps its invariants.
+
+part of seating
+
+// The placement puts the lot in the slot, at the start of the gap.
+spec fn starts_gap(placed: Placement, gap: Window, slot: Slot, lot: Lot) -> Bool {
+  placed.lot == lot.id
+    and placed.slot == slot.id
+    and placed.zone == slot.zone
+    and placed.start == gap.start
+    and placed.end == gap.start + lot.dwell
+    and placed.end <= gap.end
+}
+
+// `after` is `before` with one gap's first minutes, up to `end`, taken out.
+spec fn is_shortened(before: [Window], after: [Window], gap: Int, end: Int) -> Bool {
+  after.size == before.size
+    and 0 <= gap < before.size
+    and before[gap].start <= end
+    and after[gap].start == end
+    and after[gap].end == before[gap].end
+    and every i in 0..before.size { i == gap or after[i] == before[i] }
+}
+
+proof fn shortening_takes_minutes(before: [Window], after: [Window], gap: Int, end: Int) {
+  require free_time.are_apart(before), is_shortened(before, after, gap, end)
+  claim free_time.are_apart(after)
+  claim every minute: Int {
+    rules.covers(after, minute)
+      == (rules.covers(before, minute) and not before[gap].start <= minute < end)
+  }
+}
+
+proof fn placing_adds_to_one_slot(
+  request: Request,
+  placements: [Placement],
+  lot: Lot,
+  placed: Placement,
+  slot: Slot,
+) {
+  require rules.is_sound(request), request.lots.has(lot), placed.lot == lot.id
+  claim rules.load(request.lots, placements + [placed], slot)
+    == rules.load(request.lots, placements, slot)
+      + if placed.slot == slot.id { lot.weight } else { 0 }
+  claim every minute: Int {
+    rules.is_taken(placements + [placed], slot, minute)
+      == (rules.is_taken(placements, slot, minute)
+        or (placed.slot == slot.id and placed.start <= minute < placed.end))
+  }
+
+  prove rules.weight_of(request.lots, lot.id) == lot.weight
+}
+
+proof fn booking_keeps_rooms(
+  request: Request,
+  placements: [Placement],
+  before: [Room],
+  after: [Room],
+  seat: Seat,
+  lot: Lot,
+  placed: Placement,
+) {
+  require rules.is_sound(request), request.lots.has(lot), are_left(before, request, placements)
+  require seat.room < before.size, after.size == before.size
+  require every at in 0..before.size { at == seat.room or after[at] == before[at] }
+  require after[seat.room].setpoint == before[seat.room].setpoint
+  require after[seat.room].grams_left == before[seat.room].grams_left - lot.weight
+  require is_shortened(before[seat.room].gaps, after[seat.room].gaps, seat.gap, placed.end)
+  require starts_gap(placed, before[seat.room].gaps[seat.gap], request.slots[seat.room], lot)
+  claim are_left(after, request, placements + [placed])
+
+  shortening_takes_minutes(before[seat.room].gaps, after[seat.room].gaps, seat.gap, placed.end)
+  prove every at, slot in request.slots {
+    is_left_of(after[at], slot, request, placements + [placed])
+  } by {
+    placing_adds_to_one_slot(request, placements, lot, placed, slot)
+    prove (slot.id == placed.slot) == (at == seat.room)
+  }
+}
+
+proof fn booking_is_safe(
+  request: Request,
+  sign_offs: [SignOff],
+  placements: [Placement],
+  room: Room,
+  seat: Seat,
+  lot: Lot,
+  sign_off: SignOff?,
+  placed: Placement,
+) {
+  require rules.is_sound(request), request.lots.has(lot), is_sign_off_for(sign_off, lot, sign_offs)
+  require rules.is_safe(request, sign_offs, placements)
+  require seat.room < request.slots.size,
+    is_left_of(room, request.slots[seat.room], request, placements)
+  require fits(room, seat.gap, lot, ceiling_of(lot, sign_off))
+  require starts_gap(placed, room.gaps[seat.gap], request.slots[seat.room], lot)
+  require placed.is_late == (placed.end > lot.due)
+  require placed.sign_off == if room.setpoint > lot.rating { sign_off?.reference } else { none }
+  claim rules.is_safe(request, sign_offs, placements + [placed])
+
+  spec slot = request.slots[seat.room]
+  prove every minute in placed.start..placed.end {
+    rules.covers(room.gaps, minute) and rules.is_open(placements, slot, minute)
+  }
+
+  prove every other in placements {
+    if other.slot == slot.id { other.end <= placed.start or placed.end <= other.start }
+  } by {
+    prove other.start < other.end
+    prove rules.is_taken(placements, slot, max(other.start, placed.start))
+      or other.end <= placed.start
+  }
+
+  prove rules.never_overlap(placements + [placed])
+  prove every each in request.slots {
+    rules.load(request.lots, placements + [placed], each) <= each.weight_limit
+  } by {
+    placing_adds_to_one_slot(request, placements, lot, placed, each)
+  }
+
+  prove rules.respects_rating(request, sign_offs, placed)
+  prove rules.cures_lot(request, placed)
+  prove rules.is_in_free_slot(request, placed)
+}
