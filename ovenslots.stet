@@ -121,6 +121,7 @@ RequestError is Shown {
 pub fn assign(request: Request) -> Plan fails RequestError uses nothing {
   claim succeeds == rules.is_sound(request)
   claim if succeeds { rules.is_safe(request, [], result.placements) }
+  claim if succeeds { rules.accounts_for(request.lots, result) }
 
   validation.check_request(request)
   seating.seat_lots(request, [])
@@ -134,6 +135,7 @@ pub restricted fn assign_above_rating(request: Request, sign_offs: [SignOff]) ->
 
   claim succeeds == (rules.is_sound(request) and rules.are_traceable(sign_offs, request.lots))
   claim if succeeds { rules.is_safe(request, sign_offs, result.placements) }
+  claim if succeeds { rules.accounts_for(request.lots, result) }
 
   validation.check_request(request)
   validation.check_sign_offs(sign_offs, request.lots)

@@ -3,7 +3,7 @@
 
 pub module
 
-import ./ovenslots { Lot, Placement, Request, SignOff, Slot, Window, Zone }
+import ./ovenslots { Lot, Placement, Plan, Request, SignOff, Slot, Window, Zone }
 
 pub spec fn are_distinct(ids: [Text]) -> Bool {
   every i in 0..ids.size {
@@ -114,4 +114,17 @@ pub spec fn is_safe(request: Request, sign_offs: [SignOff], placements: [Placeme
         and cures_lot(request, placed)
         and is_in_free_slot(request, placed)
     }
+}
+
+// How many times a plan lists a lot, as placed or as refused.
+pub spec fn times_listed(plan: Plan, id: Text) -> Int {
+  plan.placements.count(placed => placed.lot == id)
+    + plan.refusals.count(refusal => refusal.lot == id)
+}
+
+// The plan lists each lot exactly once, and nothing else.
+pub spec fn accounts_for(lots: [Lot], plan: Plan) -> Bool {
+  every id: Text {
+    times_listed(plan, id) == if lots.any(lot => lot.id == id) { 1 } else { 0 }
+  }
 }

@@ -49,14 +49,18 @@ spec fn fits(room: Room, gap: Int, lot: Lot, ceiling: Degrees) -> Bool {
 pub fn seat_lots(request: Request, sign_offs: [SignOff]) -> Plan {
   proved require rules.is_sound(request), rules.are_traceable(sign_offs, request.lots)
   claim rules.is_safe(request, sign_offs, result.placements)
+  claim rules.accounts_for(request.lots, result)
 
   sign_off_by_lot = Map.of(sign_offs, each => (each.lot, each))
   var rooms = empty_rooms(request)
   var plan = Plan { placements: [], refusals: [] }
   queue = request.lots.sorted_by(each => each.due)
-  for lot in queue {
+  for at, lot in queue {
     invariant are_left(rooms, request, plan.placements)
     invariant rules.is_safe(request, sign_offs, plan.placements)
+    invariant every id: Text {
+      rules.times_listed(plan, id) == queue[..at].count(each => each.id == id)
+    }
 
     sign_off = sign_off_by_lot.get(lot.id)
     ceiling = ceiling_of(lot, sign_off)
@@ -83,6 +87,7 @@ pub fn seat_lots(request: Request, sign_offs: [SignOff]) -> Plan {
     }
   }
 
+  proof each_id_is_queued_once(request.lots, queue)
   plan
 }
 

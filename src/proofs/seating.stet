@@ -122,3 +122,22 @@ proof fn booking_is_safe(
   prove rules.cures_lot(request, placed)
   prove rules.is_in_free_slot(request, placed)
 }
+
+proof fn distinct_id_counts_once(lots: [Lot], id: Text) {
+  require every i in 0..lots.size {
+    every j in 0..i { lots[i].id != lots[j].id }
+  }
+
+  claim lots.count(lot => lot.id == id) == if lots.any(lot => lot.id == id) { 1 } else { 0 }
+
+  if lots.size > 0 { distinct_id_counts_once(lots[..lots.size - 1], id) }
+}
+
+proof fn each_id_is_queued_once(lots: [Lot], queue: [Lot]) {
+  require rules.are_distinct(lots.map(lot => lot.id)), is_permutation(queue, lots)
+  claim every id: Text {
+    queue.count(lot => lot.id == id) == if lots.any(lot => lot.id == id) { 1 } else { 0 }
+  } by {
+    distinct_id_counts_once(lots, id)
+  }
+}
