@@ -121,6 +121,7 @@ RequestError is Shown {
 pub fn assign(request: Request) -> Plan fails RequestError uses nothing {
   claim succeeds == rules.is_sound(request)
   claim if succeeds { rules.is_safe(request, [], result.placements) }
+  claim if succeeds { rules.gives_true_reasons(request, [], result) }
   claim if succeeds { rules.accounts_for(request.lots, result) }
 
   validation.check_request(request)
@@ -135,6 +136,7 @@ pub restricted fn assign_above_rating(request: Request, sign_offs: [SignOff]) ->
 
   claim succeeds == (rules.is_sound(request) and rules.are_traceable(sign_offs, request.lots))
   claim if succeeds { rules.is_safe(request, sign_offs, result.placements) }
+  claim if succeeds { rules.gives_true_reasons(request, sign_offs, result) }
   claim if succeeds { rules.accounts_for(request.lots, result) }
 
   validation.check_request(request)

@@ -3,7 +3,7 @@
 
 pub module
 
-import ./ovenslots { Lot, Placement, Plan, Request, SignOff, Slot, Window, Zone }
+import ./ovenslots { Lot, Placement, Plan, Reason, Request, SignOff, Slot, Window, Zone }
 
 pub spec fn are_distinct(ids: [Text]) -> Bool {
   every i in 0..ids.size {
@@ -126,5 +126,71 @@ pub spec fn times_listed(plan: Plan, id: Text) -> Int {
 pub spec fn accounts_for(lots: [Lot], plan: Plan) -> Bool {
   every id: Text {
     times_listed(plan, id) == if lots.any(lot => lot.id == id) { 1 } else { 0 }
+  }
+}
+
+// The zone is neither too cold for the lot, nor hotter than its rating or its sign-off allows.
+pub spec fn zone_suits(zone: Zone, lot: Lot, sign_offs: [SignOff]) -> Bool {
+  reaches_minimum(zone, lot)
+    and (zone.setpoint <= lot.rating
+      or any signed in sign_offs { signed.lot == lot.id and zone.setpoint <= signed.up_to })
+}
+
+pub spec fn slot_suits(slot: Slot, zones: [Zone], lot: Lot, sign_offs: [SignOff]) -> Bool {
+  any zone in zones { zone.id == slot.zone and zone_suits(zone, lot, sign_offs) }
+}
+
+pub spec fn can_carry(lots: [Lot], placements: [Placement], slot: Slot, lot: Lot) -> Bool {
+  load(lots, placements, slot) + lot.weight <= slot.weight_limit
+}
+
+// However the lot's dwell is laid in the slot, it meets a minute that isn't open.
+pub spec fn lacks_time(placements: [Placement], slot: Slot, lot: Lot) -> Bool {
+  every stay: Window {
+    if stay.end - stay.start == lot.dwell {
+      any minute in stay.start..stay.end { not is_open(placements, slot, minute) }
+    }
+  }
+}
+
+// The reason is true once these placements have been made. Each reason rules out every seat.
+pub spec fn is_true_reason(
+  reason: Reason,
+  lot: Lot,
+  request: Request,
+  sign_offs: [SignOff],
+  placements: [Placement],
+) -> Bool {
+  opaque
+
+  Request { zones, slots, lots } = request
+  has_zone = any zone in zones { zone_suits(zone, lot, sign_offs) }
+  has_hot_zone = any zone in zones { reaches_minimum(zone, lot) }
+  has_slot = any slot in slots { slot_suits(slot, zones, lot, sign_offs) }
+  has_strong_slot = any slot in slots {
+    slot_suits(slot, zones, lot, sign_offs) and lot.weight <= slot.weight_limit
+  }
+
+  match reason {
+    :no_zone_hot_enough => not has_hot_zone
+    :no_zone_cool_enough => has_hot_zone and not has_zone
+    :too_heavy => has_slot and every slot in slots {
+      if slot_suits(slot, zones, lot, sign_offs) { not can_carry(lots, placements, slot, lot) }
+    }
+    :no_slot_long_enough => has_zone and has_slot == has_strong_slot and every slot in slots {
+      if slot_suits(slot, zones, lot, sign_offs) and can_carry(lots, placements, slot, lot) {
+        lacks_time(placements, slot, lot)
+      }
+    }
+  }
+}
+
+pub spec fn gives_true_reasons(request: Request, sign_offs: [SignOff], plan: Plan) -> Bool {
+  every refusal in plan.refusals {
+    every lot in request.lots {
+      if lot.id == refusal.lot {
+        is_true_reason(refusal.reason, lot, request, sign_offs, plan.placements)
+      }
+    }
   }
 }

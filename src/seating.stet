@@ -17,6 +17,8 @@ type Seat { room: Size, gap: Size }
 
 // The room is exactly what the placements have left of the slot.
 spec fn is_left_of(room: Room, slot: Slot, request: Request, placements: [Placement]) -> Bool {
+  opaque
+
   (every zone in request.zones {
     if zone.id == slot.zone { zone.setpoint == room.setpoint }
   })
@@ -46,18 +48,26 @@ spec fn fits(room: Room, gap: Int, lot: Lot, ceiling: Degrees) -> Bool {
     and room.gaps[gap].start + lot.dwell <= room.gaps[gap].end
 }
 
+spec fn has_no_seat(rooms: [Room], lot: Lot, ceiling: Degrees) -> Bool {
+  every room in rooms {
+    every gap in 0..room.gaps.size { not fits(room, gap, lot, ceiling) }
+  }
+}
+
 pub fn seat_lots(request: Request, sign_offs: [SignOff]) -> Plan {
   proved require rules.is_sound(request), rules.are_traceable(sign_offs, request.lots)
   claim rules.is_safe(request, sign_offs, result.placements)
   claim rules.accounts_for(request.lots, result)
+  claim rules.gives_true_reasons(request, sign_offs, result)
 
-  sign_off_by_lot = Map.of(sign_offs, each => (each.lot, each))
+  sign_off_by_lot = by_lot(sign_offs)
   var rooms = empty_rooms(request)
   var plan = Plan { placements: [], refusals: [] }
   queue = request.lots.sorted_by(each => each.due)
   for at, lot in queue {
     invariant are_left(rooms, request, plan.placements)
     invariant rules.is_safe(request, sign_offs, plan.placements)
+    invariant rules.gives_true_reasons(request, sign_offs, plan)
     invariant every id: Text {
       rules.times_listed(plan, id) == queue[..at].count(each => each.id == id)
     }
@@ -78,17 +88,24 @@ pub fn seat_lots(request: Request, sign_offs: [SignOff]) -> Plan {
         sign_off,
         placed,
       )
+      proof reasons_stay_true(request, sign_offs, plan, placed)
       plan.placements.push(placed)
     } else {
-      plan.refusals.push(Refusal {
-        lot: lot.id,
-        reason: why_refused(request.zones, rooms, lot, ceiling),
-      })
+      reason = why_refused(request.zones, rooms, lot, ceiling)
+      proof refusal_is_true(request, sign_offs, plan.placements, rooms, lot, sign_off, reason)
+      plan.refusals.push(Refusal { lot: lot.id, reason })
     }
   }
 
   proof each_id_is_queued_once(request.lots, queue)
   plan
+}
+
+fn by_lot(sign_offs: [SignOff]) -> Map<Text, SignOff> {
+  proved require rules.are_distinct(sign_offs.map(each => each.lot))
+  claim every lot: Lot { is_sign_off_for(result.get(lot.id), lot, sign_offs) }
+
+  Map.of(sign_offs, each => (each.lot, each))
 }
 
 fn empty_rooms(request: Request) -> List<Room> {
@@ -138,8 +155,13 @@ fn best_seat(rooms: [Room], lot: Lot, ceiling: Degrees) -> Seat? {
     seat.room < rooms.size and fits(rooms[seat.room], seat.gap, lot, ceiling)
   }
 
+  claim if result is none { has_no_seat(rooms, lot, ceiling) }
+
   var best: Seat? = none, best_rank: Rank? = none
   for at, room in rooms {
+    invariant (best is none) == (best_rank is none)
+    invariant if best is none { has_no_seat(rooms[..at], lot, ceiling) }
+
     if not suits(room.setpoint, lot, ceiling) or room.grams_left < lot.weight { continue }
     gap = room.gaps.find_where(each => is_long_enough(each, lot)) else continue
     rank = rank_of(room, room.gaps[gap].start + lot.dwell, lot)

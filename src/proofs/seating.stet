@@ -141,3 +141,115 @@ proof fn each_id_is_queued_once(lots: [Lot], queue: [Lot]) {
     distinct_id_counts_once(lots, id)
   }
 }
+
+// Gaps don't touch, so a stay that's longer than each of them runs off the end of the one that it
+// starts in.
+proof fn short_gaps_hold_no_stay(gaps: [Window], stay: Window) {
+  require free_time.are_apart(gaps), stay.start < stay.end
+  require every gap in gaps { gap.end - gap.start < stay.end - stay.start }
+  claim any minute in stay.start..stay.end { not rules.covers(gaps, minute) }
+
+  if gaps.first_where(gap => gap.start <= stay.start < gap.end) is some(first) {
+    prove stay.start <= first.end < stay.end and not rules.covers(gaps, first.end)
+  } else {
+    prove not rules.covers(gaps, stay.start)
+  }
+}
+
+proof fn short_gaps_lack_time(
+  room: Room,
+  slot: Slot,
+  request: Request,
+  placements: [Placement],
+  lot: Lot,
+) {
+  require is_left_of(room, slot, request, placements)
+  require every gap in room.gaps { gap.end - gap.start < lot.dwell }
+  claim rules.lacks_time(placements, slot, lot)
+
+  prove every stay: Window {
+    if stay.end - stay.start == lot.dwell {
+      any minute in stay.start..stay.end { not rules.is_open(placements, slot, minute) }
+    }
+  } by {
+    short_gaps_hold_no_stay(room.gaps, stay)
+  }
+}
+
+proof fn refusal_is_true(
+  request: Request,
+  sign_offs: [SignOff],
+  placements: [Placement],
+  rooms: [Room],
+  lot: Lot,
+  sign_off: SignOff?,
+  reason: Reason,
+) {
+  require rules.is_sound(request), are_left(rooms, request, placements)
+  require is_sign_off_for(sign_off, lot, sign_offs)
+  require has_no_seat(rooms, lot, ceiling_of(lot, sign_off))
+  require reason == why_refused(request.zones, rooms, lot, ceiling_of(lot, sign_off))
+  claim rules.is_true_reason(reason, lot, request, sign_offs, placements)
+
+  spec ceiling = ceiling_of(lot, sign_off)
+  prove every zone in request.zones {
+    rules.zone_suits(zone, lot, sign_offs) == suits(zone.setpoint, lot, ceiling)
+  }
+
+  prove every at, slot in request.slots {
+    rules.slot_suits(slot, request.zones, lot, sign_offs) == suits(rooms[at].setpoint, lot, ceiling)
+  }
+
+  prove every at, slot in request.slots {
+    rules.can_carry(request.lots, placements, slot, lot) == (lot.weight <= rooms[at].grams_left)
+  }
+
+  prove every at, slot in request.slots { rooms[at].grams_left <= slot.weight_limit } by {
+    prove rules.load(request.lots, placements, slot) >= 0
+  }
+
+  prove every at, slot in request.slots {
+    if suits(rooms[at].setpoint, lot, ceiling) and lot.weight <= rooms[at].grams_left {
+      rules.lacks_time(placements, slot, lot)
+    }
+  } by {
+    short_gaps_lack_time(rooms[at], slot, request, placements, lot)
+  }
+}
+
+// A later placement only takes time and weight away, so it can't make room for a refused lot.
+proof fn reason_stays_true(
+  reason: Reason,
+  lot: Lot,
+  request: Request,
+  sign_offs: [SignOff],
+  placements: [Placement],
+  placed: Placement,
+) {
+  require rules.is_true_reason(reason, lot, request, sign_offs, placements)
+  claim rules.is_true_reason(reason, lot, request, sign_offs, placements + [placed])
+
+  prove every slot in request.slots {
+    rules.load(request.lots, placements, slot)
+      <= rules.load(request.lots, placements + [placed], slot)
+  }
+
+  prove every slot in request.slots {
+    if rules.lacks_time(placements, slot, lot) {
+      rules.lacks_time(placements + [placed], slot, lot)
+    }
+  }
+}
+
+proof fn reasons_stay_true(request: Request, sign_offs: [SignOff], plan: Plan, placed: Placement) {
+  require rules.gives_true_reasons(request, sign_offs, plan)
+  claim every refusal in plan.refusals {
+    every lot in request.lots {
+      if lot.id == refusal.lot {
+        rules.is_true_reason(refusal.reason, lot, request, sign_offs, plan.placements + [placed])
+      }
+    }
+  } by {
+    reason_stays_true(refusal.reason, lot, request, sign_offs, plan.placements, placed)
+  }
+}
