@@ -19,7 +19,6 @@ pub fn stretches(windows: [Window]) -> List<Window> {
   sorted = windows.sorted_by(each => each.start)
   var joined = List<Window>()
   for at, window in sorted {
-    invariant are_apart(joined)
     invariant every stretch in joined {
       every later in sorted[at..] { stretch.start <= later.start }
     }

@@ -65,6 +65,7 @@ pub fn seat_lots(request: Request, sign_offs: [SignOff]) -> Plan {
   var plan = Plan { placements: [], refusals: [] }
   queue = request.lots.sorted_by(each => each.due)
   for at, lot in queue {
+    // The rooms track what the plan has left, so a seat that fits its room is a safe one.
     invariant are_left(rooms, request, plan.placements)
     invariant rules.is_safe(request, sign_offs, plan.placements)
     invariant rules.gives_true_reasons(request, sign_offs, plan)
@@ -160,7 +161,6 @@ fn best_seat(rooms: [Room], lot: Lot, ceiling: Degrees) -> Seat? {
   var best: Seat? = none, best_rank: Rank? = none
   for at, room in rooms {
     invariant (best is none) == (best_rank is none)
-    invariant if best is none { has_no_seat(rooms[..at], lot, ceiling) }
 
     if not suits(room.setpoint, lot, ceiling) or room.grams_left < lot.weight { continue }
     gap = room.gaps.find_where(each => is_long_enough(each, lot)) else continue

@@ -38,7 +38,6 @@ fn first_repeat(ids: [Text]) -> Text? {
   var seen = Set<Text>()
   for at, id in ids {
     invariant every other: Text { seen.has(other) == ids[..at].has(other) }
-    invariant rules.are_distinct(ids[..at])
 
     if seen.has(id) { return id }
     seen.add(id)

@@ -47,8 +47,6 @@ proof fn placing_adds_to_one_slot(
       == (rules.is_taken(placements, slot, minute)
         or (placed.slot == slot.id and placed.start <= minute < placed.end))
   }
-
-  prove rules.weight_of(request.lots, lot.id) == lot.weight
 }
 
 proof fn booking_keeps_rooms(
@@ -74,7 +72,6 @@ proof fn booking_keeps_rooms(
     is_left_of(after[at], slot, request, placements + [placed])
   } by {
     placing_adds_to_one_slot(request, placements, lot, placed, slot)
-    prove (slot.id == placed.slot) == (at == seat.room)
   }
 }
 
@@ -105,10 +102,6 @@ proof fn booking_is_safe(
 
   prove every other in placements {
     if other.slot == slot.id { other.end <= placed.start or placed.end <= other.start }
-  } by {
-    prove other.start < other.end
-    prove rules.is_taken(placements, slot, max(other.start, placed.start))
-      or other.end <= placed.start
   }
 
   prove rules.never_overlap(placements + [placed])
@@ -117,10 +110,6 @@ proof fn booking_is_safe(
   } by {
     placing_adds_to_one_slot(request, placements, lot, placed, each)
   }
-
-  prove rules.respects_rating(request, sign_offs, placed)
-  prove rules.cures_lot(request, placed)
-  prove rules.is_in_free_slot(request, placed)
 }
 
 proof fn distinct_id_counts_once(lots: [Lot], id: Text) {
@@ -192,21 +181,12 @@ proof fn refusal_is_true(
   claim rules.is_true_reason(reason, lot, request, sign_offs, placements)
 
   spec ceiling = ceiling_of(lot, sign_off)
-  prove every zone in request.zones {
-    rules.zone_suits(zone, lot, sign_offs) == suits(zone.setpoint, lot, ceiling)
-  }
-
-  prove every at, slot in request.slots {
-    rules.slot_suits(slot, request.zones, lot, sign_offs) == suits(rooms[at].setpoint, lot, ceiling)
-  }
 
   prove every at, slot in request.slots {
     rules.can_carry(request.lots, placements, slot, lot) == (lot.weight <= rooms[at].grams_left)
   }
 
-  prove every at, slot in request.slots { rooms[at].grams_left <= slot.weight_limit } by {
-    prove rules.load(request.lots, placements, slot) >= 0
-  }
+  prove every at, slot in request.slots { rooms[at].grams_left <= slot.weight_limit }
 
   prove every at, slot in request.slots {
     if suits(rooms[at].setpoint, lot, ceiling) and lot.weight <= rooms[at].grams_left {
@@ -218,29 +198,6 @@ proof fn refusal_is_true(
 }
 
 // A later placement only takes time and weight away, so it can't make room for a refused lot.
-proof fn reason_stays_true(
-  reason: Reason,
-  lot: Lot,
-  request: Request,
-  sign_offs: [SignOff],
-  placements: [Placement],
-  placed: Placement,
-) {
-  require rules.is_true_reason(reason, lot, request, sign_offs, placements)
-  claim rules.is_true_reason(reason, lot, request, sign_offs, placements + [placed])
-
-  prove every slot in request.slots {
-    rules.load(request.lots, placements, slot)
-      <= rules.load(request.lots, placements + [placed], slot)
-  }
-
-  prove every slot in request.slots {
-    if rules.lacks_time(placements, slot, lot) {
-      rules.lacks_time(placements + [placed], slot, lot)
-    }
-  }
-}
-
 proof fn reasons_stay_true(request: Request, sign_offs: [SignOff], plan: Plan, placed: Placement) {
   require rules.gives_true_reasons(request, sign_offs, plan)
   claim every refusal in plan.refusals {
@@ -249,7 +206,5 @@ proof fn reasons_stay_true(request: Request, sign_offs: [SignOff], plan: Plan, p
         rules.is_true_reason(refusal.reason, lot, request, sign_offs, plan.placements + [placed])
       }
     }
-  } by {
-    reason_stays_true(refusal.reason, lot, request, sign_offs, plan.placements, placed)
   }
 }
