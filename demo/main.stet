@@ -1,0 +1,47 @@
+// Plans one shift of a composite shop, first by the ratings alone and then with a sign-off.
+
+import ovenslots { Lot, Plan, Request, SignOff, Slot, Window, Zone }
+
+// Minutes count from the start of the shift, and weights are in grams.
+fn morning_shift() -> Request {
+  all_shift = Window { start: 0, end: 480 }
+  around_service = [Window { start: 0, end: 120 }, Window { start: 180, end: 480 }]
+  Request {
+    zones: [Zone { id: "low", setpoint: 120 }, Zone { id: "high", setpoint: 180 }],
+    slots: [
+      Slot { id: "L1", zone: "low", free: [all_shift], weight_limit: 20_000 },
+      Slot { id: "H1", zone: "high", free: around_service, weight_limit: 50_000 },
+    ],
+    lots: [
+      Lot { id: "brackets", rating: 200, dwell: 90, weight: 12_000, due: 120 },
+      Lot { id: "fairings", rating: 130, dwell: 240, weight: 8_000, due: 200 },
+      Lot { id: "spars", rating: 170, min_temperature: 175, dwell: 150, weight: 30_000, due: 400 },
+      Lot { id: "gears", rating: 900, min_temperature: 540, dwell: 60, weight: 5_000, due: 480 },
+      Lot { id: "molds", rating: 250, dwell: 60, weight: 75_000, due: 480 },
+      Lot { id: "panels", rating: 125, dwell: 300, weight: 6_000, due: 480 },
+    ],
+  }
+}
+
+fn print_plan(title: Str, plan: Plan) {
+  Console.print(title)
+  for placed in plan.placements {
+    var line = "  {placed.lot}: {placed.slot}, minutes {placed.start} to {placed.end}"
+    if placed.is_late { line += ", late" }
+    if placed.sign_off is some(reference) { line += ", above its rating under {reference}" }
+    Console.print(line)
+  }
+
+  for refusal in plan.refusals {
+    Console.print("  {refusal.lot}: not seated, {refusal.reason}")
+  }
+}
+
+fn main() {
+  request = morning_shift()
+  print_plan("Within ratings", ovenslots.assign(request))
+
+  // Only for lots that an engineer has signed off.
+  sign_offs = [SignOff { lot: "spars", reference: "ENG-2041", up_to: 180 }]
+  print_plan("With a sign-off", ovenslots.assign_above_rating(request, sign_offs))
+}
