@@ -1,0 +1,60 @@
+// Plans far more than a shop's shift, and checks the plan by itself.
+
+import ovenslots { Lot, Request, SignOff, Slot, Window, Zone }
+import random
+
+const lot_count = 50_000
+const slot_count = 2_000
+
+fn large_shop() -> Request {
+  var rng = random.new(1)
+  days = List.filled_by(7, day => Window { start: day * 1440, end: day * 1440 + 480 })
+  Request {
+    zones: List.filled_by(20, n => Zone { id: "z{n}", setpoint: 100 + 40 * n }),
+    slots: List.filled_by(slot_count, n => Slot {
+      id: "s{n}",
+      zone: "z{n % 20}",
+      free: days,
+      weight_limit: 250_000,
+    }),
+    lots: List.filled_by(lot_count, n => Lot {
+      id: "l{n}",
+      rating: 80 + rng.below(900),
+      dwell: 10 + rng.below(300),
+      weight: rng.below(20_000),
+      due: rng.below(7 * 1440),
+    }),
+  }
+}
+
+fn insist(holds: Bool, rule: Str) {
+  if not holds { panic("the plan breaks the rule on {rule}") }
+}
+
+fn main() {
+  request = large_shop()
+  sign_offs =
+    List.filled_by(lot_count / 10, n => SignOff { lot: "l{n}", reference: "ENG-{n}", up_to: 500 })
+  began = Clock.monotonic()
+  plan = ovenslots.assign_above_rating(request, sign_offs)
+  Console.print("seated {plan.placements.size} of {lot_count} lots in {Clock.monotonic() - began}")
+
+  listed = plan.placements.map(each => each.lot) + plan.refusals.map(each => each.lot)
+  insist(listed.sorted() == request.lots.map(each => each.id).sorted(), "listing each lot once")
+  insist(plan.placements.size > lot_count / 2, "seating lots")
+
+  lots = Map.of(request.lots, each => (each.id, each))
+  setpoints = Map.of(request.zones, each => (each.id, each.setpoint))
+  var loads = Map<Text, Int>(), busy_until = Map<Text, Int>()
+  for placed in plan.placements.sorted_by(each => each.start) {
+    lot = lots.get(placed.lot) else panic("the lots were compared above")
+    setpoint = setpoints.get(placed.zone) else panic("the plan names an unknown zone")
+    insist((setpoint > lot.rating) == (placed.sign_off is not none), "ratings")
+    insist(placed.end - placed.start == lot.dwell, "dwell")
+    insist(busy_until.get_or_insert(placed.slot, 0) <= placed.start, "overlap")
+    busy_until[placed.slot] = placed.end
+    loads.get_or_insert(placed.slot, 0) += lot.weight
+  }
+
+  insist(loads.all((_, grams) => grams <= 250_000), "weight")
+}
