@@ -32,3 +32,5 @@
 - Ids are compared exactly, so `a` and `A` are different. A zone, a slot and a lot may share one.
 - If a lot's zones have no slots, the reason is `no_slot_long_enough`. If there are no zones at all, it's
   `no_zone_hot_enough`.
+- A sign-off whose `up_to` is below the lot's rating changes nothing. Signed-off lots get no priority.
+- Each call stands alone, so the caller takes earlier plans out of the slots' free time and weight limits.
