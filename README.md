@@ -63,10 +63,14 @@ The spars are then seated, and their placement's `sign_off` is `"ENG-2041"`. A s
 a seat within its rating if there is one, and otherwise the coolest that has room. A blank reference or
 a second sign-off for a lot fails the call. The package can't tell whether a reference is genuine.
 
-The function is marked as an opt-out, so a program can ban it in its package.stet:
+The function is marked as an opt-out, so `stet needs` reports a program that calls it. A program can ban
+it in its package.stet, by name as here, or with `nobody may use other opt-outs`:
 
     limits
       nobody may use shop/ovenslots.assign_above_rating
+
+It's also `restricted`. Another package, or a restricted folder, can call it only if the program writes
+`may use ovenslots.assign_above_rating` below that one's entry.
 
 ## What's proved
 These hold for both entry points and every request. rules.stet has their exact terms.
@@ -85,5 +89,6 @@ These hold for both entry points and every request. rules.stet has their exact t
 - The order of the lots, and which of its possible seats each one gets, including that a signed-off lot
   stays within its rating when it can. Tests compare these with a planner that tries every minute.
 - Which of the last two reasons a lot gets if both are true, and which error a bad request gets.
-- That an importing program can ban the override, and can't reach the planner behind it.
+- That the override is marked: an importing program can ban it, other packages need a grant for it, and
+  the planner behind it can't be imported.
 - Speed. The time grows with lots times free windows: 50,000 lots in 2,000 slots take about 1.5 seconds.

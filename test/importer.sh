@@ -1,6 +1,6 @@
 #!/bin/sh
-# Adds the package to a new program, as a user would. The demo has to work there, and a program that
-# bans the override must have no way to reach it.
+# Adds the package to a new program, as a user would. The demo has to work there, the override has to
+# be marked, and a program that bans it must have no way to reach it.
 set -e
 
 package=$PWD
@@ -40,12 +40,58 @@ expect_refusal() {
   grep -F "$1" log || { cat log; exit 1; }
 }
 
-printf '\nlimits\n  nobody may use shop/ovenslots.assign_above_rating\n' >> package.stet
+# Starts package.stet again from how `stet add` left it, and adds the given lines.
+cp package.stet as_added
+configure() {
+  { cat as_added; printf '%s\n' '' "$@"; } > package.stet
+}
+
+configure 'limits' '  nobody may use shop/ovenslots.assign_above_rating'
 expect_refusal 'uses shop/ovenslots.assign_above_rating, which nobody may use'
 
-# The ban leaves the ordinary entry point alone.
+# Any function can be banned by name. It's `weakens` that puts this one under a ban on all opt-outs.
+configure 'limits' '  nobody may use other opt-outs'
+expect_refusal '`nobody may use other opt-outs` refuses shop/ovenslots/ovenslots.assign_above_rating'
+
+# The bans leave the ordinary entry point alone.
 grep -v 'sign_offs' src/main.stet > ordinary
 mv ordinary src/main.stet
+stet build
+configure 'limits' '  nobody may use shop/ovenslots.assign_above_rating'
+stet build
+
+# It's `restricted` that keeps the override from code that the program hasn't granted it to.
+mkdir plugin
+write_plugin() {
+  cat > plugin/plugin.stet <<END
+pub module
+
+import shop/ovenslots { Plan, Request, RequestError }
+
+pub fn plan(request: Request) -> Plan fails RequestError uses $1 {
+  $2
+}
+END
+}
+
+cat > src/main.stet <<'END'
+import plugin
+import shop/ovenslots { Request }
+
+fn main() { _ = plugin.plan(Request { zones: [], slots: [], lots: [] }) }
+END
+
+configure 'folder plugin restricted'
+write_plugin nothing 'ovenslots.assign(request)'
+stet build
+
+write_plugin nothing 'ovenslots.assign_above_rating(request, [])'
+expect_refusal 'is declared with `uses nothing`, but it uses'
+
+write_plugin ovenslots.assign_above_rating 'ovenslots.assign_above_rating(request, [])'
+expect_refusal "uses \`assign_above_rating\`, which its entry in package.stet doesn't grant"
+
+configure 'folder plugin restricted' '  may use ovenslots.assign_above_rating'
 stet build
 
 # The planner behind the entry points takes sign-offs too, so it has to be out of reach.
