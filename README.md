@@ -85,6 +85,8 @@ These hold for both entry points and every request. rules.stet has their exact t
 - A call fails exactly when an id is repeated or unknown, a lot has two sign-offs, or a reference is blank.
   It always ends, and never panics, short of running out of memory.
 
+The compiler also checks that nothing in the package but those two entry points calls the planner.
+
 ## What's only tested
 - The order of the lots, and which of its possible seats each one gets, including that a signed-off lot
   stays within its rating when it can. Tests compare these with a planner that tries every minute.

@@ -117,6 +117,9 @@ RequestError is Shown {
   }
 }
 
+// The planner takes sign-offs, so a third way to it could be an override with no mark.
+claim never uses seating.seat_lots except [assign, assign_above_rating]
+
 // Seats the lots, earliest due first, and never in a zone that's hotter than a lot's rating.
 pub fn assign(request: Request) -> Plan fails RequestError uses nothing {
   claim succeeds == rules.is_sound(request)
