@@ -91,6 +91,7 @@ The compiler also checks that nothing in the package but those two entry points 
 - The order of the lots, and which of its possible seats each one gets, including that a signed-off lot
   stays within its rating when it can. Tests compare these with a planner that tries every minute.
 - Which of the last two reasons a lot gets if both are true, and which error a bad request gets.
+- The words of each reason and each error.
 - That the override is marked: an importing program can ban it, other packages need a grant for it, and
   the planner behind it can't be imported.
 - Speed. The time grows with lots times free windows: 50,000 lots in 2,000 slots take about 1.5 seconds.
