@@ -15,6 +15,9 @@
 5. **What does a sign-off cover?** The spec only names its reference. One that covered any lot at any
    heat could put a composite in a hardening furnace, so each also names its lot, and the hottest
    setpoint that the engineer allows.
+6. **Should other lots give way, to keep a signed-off lot within its rating?** The spec doesn't say.
+   They don't: a lot that's seated earlier may take the last cool seat, for instance to be on time,
+   and the signed-off lot then goes above its rating, although another arrangement would have spared it.
 
 ## Rules that must always hold
 1. My lot never goes in a zone hotter than its rating, unless I call the marked entry point with a
@@ -24,6 +27,8 @@
 4. The lots in a slot never weigh more in total than its limit.
 5. Every lot that I send comes back once: placed or refused with a reason, never both.
 6. The reason is true, so a lot is never refused while the plan leaves room for it.
+7. Even with a sign-off, my lot goes above its rating only if the lots before it left it no seat within
+   the rating, however late. It then gets no more heat than the coolest seat that's left.
 
 ## Other rules that a user would notice
 - Lots that are due at the same minute are seated in the request's order.

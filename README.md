@@ -76,6 +76,9 @@ It's also `restricted`. Another package, or a restricted folder, can call it onl
 These hold for both entry points and every request. rules.stet has their exact terms.
 - `assign` never puts a lot in a zone hotter than its rating. `assign_above_rating` does so only under a
   sign-off for that lot and that heat. Each such placement carries the reference, and no other has one.
+- A signed-off lot goes above its rating only if the placements listed before it left no cooler slot
+  that's hot enough and has its weight and its dwell, however late. So it stays within its rating if it
+  has a seat there, and otherwise takes the coolest. Moving those earlier lots might still have spared it.
 - No two lots share a slot over overlapping minutes.
 - Each placement lasts exactly the lot's dwell, in minutes when its slot is free, in a zone that's hot
   enough, and says whether it's late.
@@ -88,8 +91,9 @@ These hold for both entry points and every request. rules.stet has their exact t
 The compiler also checks that nothing in the package but those two entry points calls the planner.
 
 ## What's only tested
-- The order of the lots, and which of its possible seats each one gets, including that a signed-off lot
-  stays within its rating when it can. Tests compare these with a planner that tries every minute.
+- The order of the lots, and which seat each one gets among those that the rules above allow. Tests
+  compare these with a planner that tries every minute.
+- That sign-offs change nothing if `assign` seats all of their lots.
 - Which of the last two reasons a lot gets if both are true, and which error a bad request gets.
 - The words of each reason and each error.
 - That the override is marked: an importing program can ban it, other packages need a grant for it, and

@@ -194,3 +194,38 @@ pub spec fn gives_true_reasons(request: Request, sign_offs: [SignOff], plan: Pla
     }
   }
 }
+
+// No slot that's hot enough for the lot, and cooler than the setpoint, has both its weight and its
+// dwell left.
+pub spec fn has_no_cooler_seat(
+  request: Request,
+  placements: [Placement],
+  lot: Lot,
+  setpoint: Int,
+) -> Bool {
+  every slot in request.slots {
+    every zone in request.zones {
+      if zone.id == slot.zone and zone.setpoint < setpoint and reaches_minimum(zone, lot) {
+        not can_carry(request.lots, placements, slot, lot) or lacks_time(placements, slot, lot)
+      }
+    }
+  }
+}
+
+// A placement is above its lot's rating only if the earlier ones left that lot no cooler seat,
+// whether within the rating or above it, and however late.
+pub spec fn needs_its_heat(request: Request, earlier: [Placement], placed: Placement) -> Bool {
+  opaque
+
+  every lot in request.lots {
+    every zone in request.zones {
+      if lot.id == placed.lot and zone.id == placed.zone and zone.setpoint > lot.rating {
+        has_no_cooler_seat(request, earlier, lot, zone.setpoint)
+      }
+    }
+  }
+}
+
+pub spec fn overheats_only_at_need(request: Request, placements: [Placement]) -> Bool {
+  every at, placed in placements { needs_its_heat(request, placements[..at], placed) }
+}

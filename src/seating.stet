@@ -54,9 +54,19 @@ spec fn has_no_seat(rooms: [Room], lot: Lot, ceiling: Degrees) -> Bool {
   }
 }
 
+// If the setpoint is above the lot's rating, the lot fits in none of the rooms that are cooler.
+spec fn is_least_heat(setpoint: Degrees, rooms: [Room], lot: Lot, ceiling: Degrees) -> Bool {
+  every room in rooms {
+    every gap in 0..room.gaps.size {
+      if fits(room, gap, lot, ceiling) { setpoint <= max(room.setpoint, lot.rating) }
+    }
+  }
+}
+
 pub fn seat_lots(request: Request, sign_offs: [SignOff]) -> Plan {
   proved require rules.is_sound(request), rules.are_traceable(sign_offs, request.lots)
   claim rules.is_safe(request, sign_offs, result.placements)
+  claim rules.overheats_only_at_need(request, result.placements)
   claim rules.accounts_for(request.lots, result)
   claim rules.gives_true_reasons(request, sign_offs, result)
 
@@ -68,6 +78,7 @@ pub fn seat_lots(request: Request, sign_offs: [SignOff]) -> Plan {
     // The rooms track what the plan has left, so a seat that fits its room is a safe one.
     invariant are_left(rooms, request, plan.placements)
     invariant rules.is_safe(request, sign_offs, plan.placements)
+    invariant rules.overheats_only_at_need(request, plan.placements)
     invariant rules.gives_true_reasons(request, sign_offs, plan)
     invariant every id: Text {
       rules.times_listed(plan, id) == queue[..at].count(each => each.id == id)
@@ -89,6 +100,7 @@ pub fn seat_lots(request: Request, sign_offs: [SignOff]) -> Plan {
         sign_off,
         placed,
       )
+      proof heat_is_needed(request, plan.placements, before, seat, lot, ceiling, placed)
       proof reasons_stay_true(request, sign_offs, plan, placed)
       plan.placements.push(placed)
     } else {
@@ -153,7 +165,9 @@ fn Room.book(edit self, gap: Size, slot: Slot, lot: Lot, sign_off: SignOff?) -> 
 
 fn best_seat(rooms: [Room], lot: Lot, ceiling: Degrees) -> Seat? {
   claim if result is some(seat) {
-    seat.room < rooms.size and fits(rooms[seat.room], seat.gap, lot, ceiling)
+    seat.room < rooms.size
+      and fits(rooms[seat.room], seat.gap, lot, ceiling)
+      and is_least_heat(rooms[seat.room].setpoint, rooms, lot, ceiling)
   }
 
   claim if result is none { has_no_seat(rooms, lot, ceiling) }
@@ -161,6 +175,12 @@ fn best_seat(rooms: [Room], lot: Lot, ceiling: Degrees) -> Seat? {
   var best: Seat? = none, best_rank: Rank? = none
   for at, room in rooms {
     invariant (best is none) == (best_rank is none)
+    invariant if best is none { has_no_seat(rooms[..at], lot, ceiling) }
+    invariant if best is some(seat) and best_rank is some(leader) {
+      seat.room < at
+        and leader.heat == max(rooms[seat.room].setpoint, lot.rating)
+        and is_least_heat(rooms[seat.room].setpoint, rooms[..at], lot, ceiling)
+    }
 
     if not suits(room.setpoint, lot, ceiling) or room.grams_left < lot.weight { continue }
     gap = room.gaps.find_where(each => is_long_enough(each, lot)) else continue

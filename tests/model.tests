@@ -131,6 +131,14 @@ test "both entry points agree with the slow planner" (seed: u64) {
   expect assign_above_rating(request, sign_offs) == plan_slowly(request, sign_offs)
 }
 
+// This asks nothing of the slow planner, which could share a mistake with the real one.
+test "sign-offs change nothing if every signed-off lot can be seated without them" (seed: u64) {
+  (request, sign_offs) = random_shop(seed)
+  plan = assign(request)
+  spare = sign_offs.filter(signed => plan.placements.any(each => each.lot == signed.lot))
+  expect assign_above_rating(request, spare) == plan
+}
+
 test "the random shops reach every reason, late lots and sign-offs" {
   var placements = List<Placement>(), refusals = List<Refusal>()
   for seed in 0..100 {

@@ -48,6 +48,15 @@ test "above its rating, a lot takes the coolest zone that has room" {
     == ["a in h 400..460 under ENG-7", "b in f 0..60 under ENG-7"]
 }
 
+test "an earlier lot isn't made late to keep a signed-off one within its rating" {
+  slots = [slot("w", "warm", [(0, 60)]), slot("h", "hot", [(100, 480)])]
+  spars = lot("spars", rating: 150)
+  expect outcome(slots, [spars, lot("ribs", due: 160)], [signed("spars")])
+    == ["ribs in h 100..160", "spars in w 0..60"]
+  expect outcome(slots, [spars, lot("ribs", due: 159)], [signed("spars")])
+    == ["ribs in w 0..60", "spars in h 100..160 under ENG-7"]
+}
+
 test "a sign-off waives nothing but the rating" {
   lots = [lot("a", 150, weight: 1001), lot("b", 150, dwell: 481), lot("c", 150, needs: 901)]
   expect outcome([slot("h", "hot")], lots, lots.map(each => signed(each.id)))

@@ -165,6 +165,43 @@ proof fn short_gaps_lack_time(
   }
 }
 
+// A cooler room that's hot enough suits the lot too, so it was passed over for its weight or its
+// time.
+proof fn heat_is_needed(
+  request: Request,
+  placements: [Placement],
+  rooms: [Room],
+  seat: Seat,
+  lot: Lot,
+  ceiling: Degrees,
+  placed: Placement,
+) {
+  require rules.is_sound(request), request.lots.has(lot), are_left(rooms, request, placements)
+  require rules.overheats_only_at_need(request, placements)
+  require seat.room < rooms.size, rooms[seat.room].setpoint <= ceiling
+  require is_least_heat(rooms[seat.room].setpoint, rooms, lot, ceiling)
+  require placed.lot == lot.id, placed.zone == request.slots[seat.room].zone
+  claim rules.overheats_only_at_need(request, placements + [placed])
+
+  spec setpoint = rooms[seat.room].setpoint
+  prove every at, slot in request.slots {
+    rules.can_carry(request.lots, placements, slot, lot) == (lot.weight <= rooms[at].grams_left)
+  }
+
+  prove every at, slot in request.slots {
+    if max(rooms[at].setpoint, lot.rating) < setpoint
+        and is_hot_enough(rooms[at].setpoint, lot)
+        and lot.weight <= rooms[at].grams_left {
+      rules.lacks_time(placements, slot, lot)
+    }
+  } by {
+    short_gaps_lack_time(rooms[at], slot, request, placements, lot)
+  }
+
+  prove if setpoint > lot.rating { rules.has_no_cooler_seat(request, placements, lot, setpoint) }
+  prove rules.needs_its_heat(request, placements, placed)
+}
+
 proof fn refusal_is_true(
   request: Request,
   sign_offs: [SignOff],
