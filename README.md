@@ -84,6 +84,7 @@ These hold for both entry points and every request. rules.stet has their exact t
   enough, and says whether it's late.
 - The lots in a slot never weigh more in total than its limit.
 - Every lot is listed exactly once, as placed or as refused, and nothing else is listed.
+- Placements are listed earliest due first, and so are refusals.
 - Each reason is true of the finished plan, so no lot is refused while that plan has room for it.
 - A call fails exactly when an id is repeated or unknown, a lot has two sign-offs, or a reference is blank.
   It always ends, and never panics, short of running out of memory.
@@ -91,8 +92,8 @@ These hold for both entry points and every request. rules.stet has their exact t
 The compiler also checks that nothing in the package but those two entry points calls the planner.
 
 ## What's only tested
-- The order of the lots, and which seat each one gets among those that the rules above allow. Tests
-  compare these with a planner that tries every minute.
+- The order of lots that are due at the same minute, and which seat each lot gets among those that the
+  rules above allow. Tests compare these with a planner that tries every minute.
 - That sign-offs change nothing if `assign` seats all of their lots.
 - Which of the last two reasons a lot gets if both are true, and which error a bad request gets.
 - The words of each reason and each error.

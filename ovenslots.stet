@@ -126,6 +126,7 @@ pub fn assign(request: Request) -> Plan fails RequestError uses nothing {
   claim if succeeds { rules.is_safe(request, [], result.placements) }
   claim if succeeds { rules.gives_true_reasons(request, [], result) }
   claim if succeeds { rules.accounts_for(request.lots, result) }
+  claim if succeeds { rules.is_in_due_order(request.lots, result) }
 
   validation.check_request(request)
   seating.seat_lots(request, [])
@@ -142,6 +143,7 @@ pub restricted fn assign_above_rating(request: Request, sign_offs: [SignOff]) ->
   claim if succeeds { rules.overheats_only_at_need(request, result.placements) }
   claim if succeeds { rules.gives_true_reasons(request, sign_offs, result) }
   claim if succeeds { rules.accounts_for(request.lots, result) }
+  claim if succeeds { rules.is_in_due_order(request.lots, result) }
 
   validation.check_request(request)
   validation.check_sign_offs(sign_offs, request.lots)

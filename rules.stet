@@ -129,6 +129,22 @@ pub spec fn accounts_for(lots: [Lot], plan: Plan) -> Bool {
   }
 }
 
+pub spec fn due_of(lots: [Lot], id: Text) -> Int {
+  if lots.first_where(lot => lot.id == id) is some(lot) { lot.due } else { 0 }
+}
+
+// Neither list has a lot before one that's due earlier.
+pub spec fn is_in_due_order(lots: [Lot], plan: Plan) -> Bool {
+  (every at, placed in plan.placements {
+    every earlier in plan.placements[..at] { due_of(lots, earlier.lot) <= due_of(lots, placed.lot) }
+  })
+    and every at, refusal in plan.refusals {
+      every earlier in plan.refusals[..at] {
+        due_of(lots, earlier.lot) <= due_of(lots, refusal.lot)
+      }
+    }
+}
+
 // The zone is neither too cold for the lot, nor hotter than its rating or its sign-off allows.
 pub spec fn zone_suits(zone: Zone, lot: Lot, sign_offs: [SignOff]) -> Bool {
   reaches_minimum(zone, lot)

@@ -63,11 +63,17 @@ spec fn is_least_heat(setpoint: Degrees, rooms: [Room], lot: Lot, ceiling: Degre
   }
 }
 
+spec fn is_all_due_by(minute: Minute, lots: [Lot], plan: Plan) -> Bool {
+  (every placed in plan.placements { rules.due_of(lots, placed.lot) <= minute })
+    and every refusal in plan.refusals { rules.due_of(lots, refusal.lot) <= minute }
+}
+
 pub fn seat_lots(request: Request, sign_offs: [SignOff]) -> Plan {
   proved require rules.is_sound(request), rules.are_traceable(sign_offs, request.lots)
   claim rules.is_safe(request, sign_offs, result.placements)
   claim rules.overheats_only_at_need(request, result.placements)
   claim rules.accounts_for(request.lots, result)
+  claim rules.is_in_due_order(request.lots, result)
   claim rules.gives_true_reasons(request, sign_offs, result)
 
   sign_off_by_lot = by_lot(sign_offs)
@@ -80,10 +86,13 @@ pub fn seat_lots(request: Request, sign_offs: [SignOff]) -> Plan {
     invariant rules.is_safe(request, sign_offs, plan.placements)
     invariant rules.overheats_only_at_need(request, plan.placements)
     invariant rules.gives_true_reasons(request, sign_offs, plan)
+    invariant rules.is_in_due_order(request.lots, plan)
+    invariant every later in queue[at..] { is_all_due_by(later.due, request.lots, plan) }
     invariant every id: Text {
       rules.times_listed(plan, id) == queue[..at].count(each => each.id == id)
     }
 
+    prove rules.due_of(request.lots, lot.id) == lot.due
     sign_off = sign_off_by_lot.get(lot.id)
     ceiling = ceiling_of(lot, sign_off)
     if best_seat(rooms, lot, ceiling) is some(seat) {
