@@ -87,7 +87,8 @@ These hold for both entry points and every request. rules.stet has their exact t
 - Placements are listed earliest due first, and so are refusals.
 - Each reason is true of the finished plan, so no lot is refused while that plan has room for it.
 - A call fails exactly when an id is repeated or unknown, a lot has two sign-offs, or a reference is blank.
-  It always ends, and never panics, short of running out of memory.
+  Its error is a fault that the request really has, and holds the id at fault.
+- A call always ends, and never panics, short of running out of memory.
 
 The compiler also checks that nothing in the package but those two entry points calls the planner.
 
@@ -95,7 +96,8 @@ The compiler also checks that nothing in the package but those two entry points 
 - The order of lots that are due at the same minute, and which seat each lot gets among those that the
   rules above allow. Tests compare these with a planner that tries every minute.
 - That sign-offs change nothing if `assign` seats all of their lots.
-- Which of the last two reasons a lot gets if both are true, and which error a bad request gets.
+- Which of the last two reasons a lot gets if both are true, and which error a request gets if it has
+  several faults.
 - The words of each reason and each error.
 - That the override is marked: an importing program can ban it, other packages need a grant for it, and
   the planner behind it can't be imported.

@@ -3,7 +3,9 @@
 
 pub module
 
-import ./ovenslots { Lot, Placement, Plan, Reason, Request, SignOff, Slot, Window, Zone }
+import ./ovenslots {
+  Lot, Placement, Plan, Reason, Request, RequestError, SignOff, Slot, Window, Zone,
+}
 
 pub spec fn are_distinct(ids: [Text]) -> Bool {
   every i in 0..ids.size {
@@ -25,6 +27,25 @@ pub spec fn is_sound(request: Request) -> Bool {
 pub spec fn are_traceable(sign_offs: [SignOff], lots: [Lot]) -> Bool {
   are_distinct(sign_offs.map(sign_off => sign_off.lot)) and every sign_off in sign_offs {
     not sign_off.reference.is_blank() and any lot in lots { lot.id == sign_off.lot }
+  }
+}
+
+pub spec fn is_repeated(ids: [Text], id: Text) -> Bool {
+  any i in 0..ids.size { ids[i] == id and ids[..i].has(id) }
+}
+
+// The request or its sign-offs really have this fault, at the id that the error holds.
+pub spec fn is_true_error(error: RequestError, request: Request, sign_offs: [SignOff]) -> Bool {
+  Request { zones, slots, lots } = request
+  match error {
+    :duplicate_zone(id) => is_repeated(zones.map(zone => zone.id), id)
+    :duplicate_slot(id) => is_repeated(slots.map(slot => slot.id), id)
+    :duplicate_lot(id) => is_repeated(lots.map(lot => lot.id), id)
+    :unknown_zone(id) => slots.any(slot => slot.zone == id) and zones.all(zone => zone.id != id)
+    :duplicate_sign_off(id) => is_repeated(sign_offs.map(signed => signed.lot), id)
+    :unknown_lot(id) => sign_offs.any(signed => signed.lot == id) and lots.all(lot => lot.id != id)
+    :blank_reference(id) =>
+      sign_offs.any(signed => signed.lot == id and signed.reference.is_blank())
   }
 }
 

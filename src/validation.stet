@@ -34,6 +34,7 @@ pub fn check_sign_offs(sign_offs: [SignOff], lots: [Lot]) {
 
 fn first_repeat(ids: [Text]) -> Text? {
   claim (result is none) == rules.are_distinct(ids)
+  claim if result is some(id) { rules.is_repeated(ids, id) }
 
   var seen = Set<Text>()
   for at, id in ids {
