@@ -85,7 +85,8 @@ These hold for both entry points and every request. rules.stet has their exact t
 - The lots in a slot never weigh more in total than its limit.
 - Every lot is listed exactly once, as placed or as refused, and nothing else is listed.
 - Placements are listed earliest due first, and so are refusals.
-- Each reason is true of the finished plan, so no lot is refused while that plan has room for it.
+- Each reason is true of the finished plan, so no lot is refused while that plan has room for it. A lot
+  isn't told `no_slot_long_enough` if there are slots that suit it and only its weight keeps it out of each.
 - A call fails exactly when an id is repeated or unknown, a lot has two sign-offs, or a reference is blank.
   Its error is a fault that the request really has, and holds the id at fault.
 - A call always ends, and never panics, short of running out of memory.

@@ -204,8 +204,12 @@ pub spec fn is_true_reason(
   has_zone = any zone in zones { zone_suits(zone, lot, sign_offs) }
   has_hot_zone = any zone in zones { reaches_minimum(zone, lot) }
   has_slot = any slot in slots { slot_suits(slot, zones, lot, sign_offs) }
-  has_strong_slot = any slot in slots {
-    slot_suits(slot, zones, lot, sign_offs) and lot.weight <= slot.weight_limit
+
+  // Without this, a lot that only weight keeps out could be told that no slot is long enough.
+  has_short_slot = any slot in slots {
+    slot_suits(slot, zones, lot, sign_offs)
+      and lot.weight <= slot.weight_limit
+      and lacks_time(placements, slot, lot)
   }
 
   match reason {
@@ -214,7 +218,7 @@ pub spec fn is_true_reason(
     :too_heavy => has_slot and every slot in slots {
       if slot_suits(slot, zones, lot, sign_offs) { not can_carry(lots, placements, slot, lot) }
     }
-    :no_slot_long_enough => has_zone and has_slot == has_strong_slot and every slot in slots {
+    :no_slot_long_enough => has_zone and has_slot == has_short_slot and every slot in slots {
       if slot_suits(slot, zones, lot, sign_offs) and can_carry(lots, placements, slot, lot) {
         lacks_time(placements, slot, lot)
       }
