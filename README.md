@@ -95,7 +95,8 @@ The compiler also checks that nothing in the package but those two entry points 
 
 ## What's only tested
 - The order of lots that are due at the same minute, and which seat each lot gets among those that the
-  rules above allow. Tests compare these with a planner that tries every minute.
+  rules above allow. Tests compare these with a planner that tries every minute, in small shops
+  with any origins and units.
 - That sign-offs change nothing if `assign` seats all of their lots.
 - Which of the last two reasons a lot gets if both are true, and which error a request gets if it has
   several faults.

@@ -1,7 +1,8 @@
 // Compares the planner with a slow one that tries every minute of every slot.
 
 import ovenslots {
-  Lot, Placement, Plan, Reason, Refusal, Request, SignOff, Slot, assign, assign_above_rating,
+  Lot, Placement, Plan, Reason, Refusal, Request, SignOff, Slot, Window, assign,
+  assign_above_rating,
 }
 import random
 import ./builders { lot, slot, zone }
@@ -137,6 +138,47 @@ test "sign-offs change nothing if every signed-off lot can be seated without the
   plan = assign(request)
   spare = sign_offs.filter(signed => plan.placements.any(each => each.lot == signed.lot))
   expect assign_above_rating(request, spare) == plan
+}
+
+// Another way to count minutes, degrees or grams. A reading of n becomes `zero + n * step`.
+type Step = Int where 1 <= it <= 1 << 50
+type Zero = Int where -(1 << 60) <= it <= 1 << 60
+type Scale { zero: Zero, step: Step }
+
+fn Scale.read(self, n: Int) -> Int { @zero + n * @step }
+
+// The random shops only have small numbers that aren't negative. This carries the comparison with
+// the slow planner over to the rest, such as overdue lots, freezers and tons.
+test "a plan is the same from any origin and in any units" (
+  seed: u64,
+  time: Scale,
+  heat: Scale,
+  gram: Step,
+) {
+  var (request, sign_offs) = random_shop(seed)
+  var expected = plan_slowly(request, sign_offs)
+  for edit each in expected.placements {
+    each.start = time.read(each.start)
+    each.end = time.read(each.end)
+  }
+
+  for edit each in request.zones { each.setpoint = heat.read(each.setpoint) }
+  for edit each in sign_offs { each.up_to = heat.read(each.up_to) }
+  for edit each in request.slots {
+    each.free =
+      each.free.map(free => Window { start: time.read(free.start), end: time.read(free.end) })
+    each.weight_limit *= gram
+  }
+
+  for edit each in request.lots {
+    each.rating = heat.read(each.rating)
+    each.min_temperature = each.min_temperature.map(least => heat.read(least))
+    each.dwell *= time.step
+    each.weight *= gram
+    each.due = time.read(each.due)
+  }
+
+  expect assign_above_rating(request, sign_offs) == expected
 }
 
 test "the random shops reach every reason, late lots and sign-offs" {
