@@ -81,11 +81,16 @@ pub fn seat_lots(request: Request, sign_offs: [SignOff]) -> Plan {
   var plan = Plan { placements: [], refusals: [] }
   queue = request.lots.sorted_by(each => each.due)
   for at, lot in queue {
-    // The rooms track what the plan has left, so a seat that fits its room is a safe one.
     invariant are_left(rooms, request, plan.placements)
+
+    // The rooms track what the plan has left, so a seat that fits its room is a safe one.
     invariant rules.is_safe(request, sign_offs, plan.placements)
+
+    // Each lot takes the least heat that the rooms offer at its turn.
     invariant rules.overheats_only_at_need(request, plan.placements)
     invariant rules.gives_true_reasons(request, sign_offs, plan)
+
+    // The queue is sorted, so each lot is due no earlier than those that the plan already lists.
     invariant rules.is_in_due_order(request.lots, plan)
     invariant every later in queue[at..] { is_all_due_by(later.due, request.lots, plan) }
     invariant every id: Text {

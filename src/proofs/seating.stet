@@ -184,9 +184,6 @@ proof fn heat_is_needed(
   claim rules.overheats_only_at_need(request, placements + [placed])
 
   spec setpoint = rooms[seat.room].setpoint
-  prove every at, slot in request.slots {
-    rules.can_carry(request.lots, placements, slot, lot) == (lot.weight <= rooms[at].grams_left)
-  }
 
   prove every at, slot in request.slots {
     if max(rooms[at].setpoint, lot.rating) < setpoint
@@ -197,9 +194,6 @@ proof fn heat_is_needed(
   } by {
     short_gaps_lack_time(rooms[at], slot, request, placements, lot)
   }
-
-  prove if setpoint > lot.rating { rules.has_no_cooler_seat(request, placements, lot, setpoint) }
-  prove rules.needs_its_heat(request, placements, placed)
 }
 
 proof fn refusal_is_true(
@@ -218,10 +212,6 @@ proof fn refusal_is_true(
   claim rules.is_true_reason(reason, lot, request, sign_offs, placements)
 
   spec ceiling = ceiling_of(lot, sign_off)
-
-  prove every at, slot in request.slots {
-    rules.can_carry(request.lots, placements, slot, lot) == (lot.weight <= rooms[at].grams_left)
-  }
 
   prove every at, slot in request.slots { rooms[at].grams_left <= slot.weight_limit }
 
