@@ -76,31 +76,37 @@ It's also `restricted`. Another package, or a restricted folder, can call it onl
 These hold for both entry points and every request. rules.stet has their exact terms.
 - `assign` never puts a lot in a zone hotter than its rating. `assign_above_rating` does so only under a
   sign-off for that lot and that heat. Each such placement carries the reference, and no other has one.
-- A signed-off lot goes above its rating only if the placements listed before it left no cooler slot
-  that's hot enough and has its weight and its dwell, however late. So it stays within its rating if it
-  has a seat there, and otherwise takes the coolest. Moving those earlier lots might still have spared it.
+- A signed-off lot stays within its rating if it has a seat there, however late, and otherwise takes the
+  coolest that it can. A seat is a slot that's hot enough, and still has the lot's weight and dwell after
+  the placements that are listed before it.
 - No two lots share a slot over overlapping minutes.
 - Each placement lasts exactly the lot's dwell, in minutes when its slot is free, in a zone that's hot
   enough, and says whether it's late.
 - The lots in a slot never weigh more in total than its limit.
 - Every lot is listed exactly once, as placed or as refused, and nothing else is listed.
 - Placements are listed earliest due first, and so are refusals.
-- Each reason is true of the finished plan, so no lot is refused while that plan has room for it. A lot
-  isn't told `no_slot_long_enough` if there are slots that suit it and only its weight keeps it out of each.
+- Each reason is true of the finished plan, so no lot is refused while that plan has room for it. If there
+  are slots that suit a lot, `no_slot_long_enough` means that one of them really lacks the time.
 - A call fails exactly when an id is repeated or unknown, a lot has two sign-offs, or a reference is blank.
   Its error is a fault that the request really has, and holds the id at fault.
 - A call always ends, and never panics, short of running out of memory.
 
-The compiler also checks that nothing in the package but those two entry points calls the planner.
+The compiler also checks that every way to the planner goes through one of the two entry points.
+
+The proofs stop at one call's plan. They don't say that it's the best one: moving earlier lots might seat
+more, or keep a signed-off lot within its rating. They take the request's numbers and references as true.
+
+## What's checked at run time
+- The limits on a dwell, a weight and a window, where your code builds one and the compiler can't prove them.
 
 ## What's only tested
 - The order of lots that are due at the same minute, and which seat each lot gets among those that the
-  rules above allow. Tests compare these with a planner that tries every minute, in small shops
-  with any origins and units.
+  rules above allow. Tests compare these with a planner that tries every minute, in small shops with
+  generated origins and units.
 - That sign-offs change nothing if `assign` seats all of their lots.
-- Which of the last two reasons a lot gets if both are true, and which error a request gets if it has
-  several faults.
-- The words of each reason and each error.
-- That the override is marked: an importing program can ban it, other packages need a grant for it, and
-  the planner behind it can't be imported.
-- Speed. The time grows with lots times free windows: 50,000 lots in 2,000 slots take about 1.5 seconds.
+- Which of the last two reasons a lot gets if both are true.
+- The words of each reason and each error. Which error a request with several faults gets isn't promised.
+- That the override is marked: an importing program can ban it, by name or as an opt-out, a restricted
+  folder needs a grant for it, and the planner behind it can't be imported.
+- That 50,000 lots can be planned in 2,000 slots. That takes about 1.5 seconds, and the time grows with
+  lots times free windows. The test prints the time, and sets no limit on it.
