@@ -68,6 +68,13 @@ test "a blank reference is no sign-off" {
   expect assign_above_rating(shop([], [lot("a")]), [blank]) fails :blank_reference("a")
 }
 
+test "a reference that shows nothing is blank too" {
+  // An empty C string, an empty field in direction marks, a soft hyphen and a Hangul filler.
+  unseen = signed("a", reference: each("\u{0}", "\u{202a}\u{202c}", " \u{ad} ", "\u{3164}"))
+  request = shop([slot("h", "hot")], [lot("a", rating: 150)])
+  expect assign_above_rating(request, [unseen]) fails :blank_reference("a")
+}
+
 test "a sign-off has to be the only one for a lot of a sound request" {
   request = shop([], [lot("a")])
   expect assign_above_rating(request, [signed("b")]) fails :unknown_lot("b")
