@@ -3,6 +3,7 @@
 
 pub module
 
+import unicode
 import ./ovenslots {
   Lot, Placement, Plan, Reason, Request, RequestError, SignOff, Slot, Window, Zone,
 }
@@ -23,10 +24,21 @@ pub spec fn is_sound(request: Request) -> Bool {
     }
 }
 
+// Someone who reads the reference sees at least one character. U+2800 is a braille cell with no
+// dots.
+pub spec fn is_legible(reference: Str) -> Bool {
+  any char in reference.char_list() {
+    unicode.is_printable(char)
+      and not unicode.is_default_ignorable(char)
+      and char != ' '
+      and char != '\u{2800}'
+  }
+}
+
 // Each sign-off has a reference, and a lot to itself.
 pub spec fn are_traceable(sign_offs: [SignOff], lots: [Lot]) -> Bool {
   are_distinct(sign_offs.map(sign_off => sign_off.lot)) and every sign_off in sign_offs {
-    not sign_off.reference.is_blank() and any lot in lots { lot.id == sign_off.lot }
+    is_legible(sign_off.reference) and any lot in lots { lot.id == sign_off.lot }
   }
 }
 
@@ -45,7 +57,7 @@ pub spec fn is_true_error(error: RequestError, request: Request, sign_offs: [Sig
     :duplicate_sign_off(id) => is_repeated(sign_offs.map(signed => signed.lot), id)
     :unknown_lot(id) => sign_offs.any(signed => signed.lot == id) and lots.all(lot => lot.id != id)
     :blank_reference(id) =>
-      sign_offs.any(signed => signed.lot == id and signed.reference.is_blank())
+      sign_offs.any(signed => signed.lot == id and not is_legible(signed.reference))
   }
 }
 
