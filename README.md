@@ -60,8 +60,9 @@ a lot, the engineer's reference, and the hottest setpoint that they allow. In th
 ```
 
 The spars are then seated, and their placement's `sign_off` is `"ENG-2041"`. A signed-off lot still takes
-a seat within its rating if there is one, and otherwise the coolest that has room. A blank reference or
-a second sign-off for a lot fails the call. The package can't tell whether a reference is genuine.
+a seat within its rating if there is one, and otherwise the coolest that has room. A blank reference,
+which is one with no visible character, or a second sign-off for a lot fails the call. The package can't
+tell whether a reference is genuine.
 
 The function is marked as an opt-out, so `stet needs` reports a program that calls it. A program can ban
 it in its package.stet, by name as here, or with `nobody may use other opt-outs`:

@@ -1,5 +1,6 @@
 // Rejects ids that don't each name exactly one thing, and sign-offs that can't be traced.
 
+import unicode
 import ../ovenslots { Lot, Request, RequestError, SignOff }
 import ../rules
 
@@ -28,8 +29,17 @@ pub fn check_sign_offs(sign_offs: [SignOff], lots: [Lot]) {
   for sign_off in sign_offs {
     // A mistyped id would otherwise lose the sign-off without a word.
     if not lot_ids.has(sign_off.lot) { fail RequestError.unknown_lot(sign_off.lot) }
-    if sign_off.reference.is_blank() { fail RequestError.blank_reference(sign_off.lot) }
+    if not sign_off.reference.char_list().any(is_visible) {
+      fail RequestError.blank_reference(sign_off.lot)
+    }
   }
+}
+
+const empty_braille_cell: Char = '\u{2800}'
+
+fn is_visible(char: Char) -> Bool {
+  if char == ' ' or char == empty_braille_cell { return false }
+  unicode.is_printable(char) and not unicode.is_default_ignorable(char)
 }
 
 fn first_repeat(ids: [Text]) -> Text? {

@@ -75,6 +75,22 @@ test "a reference that shows nothing is blank too" {
   expect assign_above_rating(request, [unseen]) fails :blank_reference("a")
 }
 
+test "no kind of whitespace makes a reference" {
+  request = shop([], [lot("a")])
+  for code in 0..0x1_0000 {
+    char = Char.of(u32(code)) else continue
+    if not "{char}".is_blank() { continue }
+    blank = signed("a", reference: "{char}")
+    expect assign_above_rating(request, [blank]) fails :blank_reference("a")
+  }
+}
+
+test "one visible character in any script makes a reference, which is carried as it was given" {
+  reference = each("7", "#", "承認", "\u{200f}אב\u{200e}", " ENG-7\u{0}")
+  expect outcome([slot("h", "hot")], [lot("a", rating: 150)], [signed("a", reference: reference)])
+    == ["a in h 0..60 under {reference}"]
+}
+
 test "a sign-off has to be the only one for a lot of a sound request" {
   request = shop([], [lot("a")])
   expect assign_above_rating(request, [signed("b")]) fails :unknown_lot("b")
