@@ -26,7 +26,8 @@
 3. A lot stays for exactly its dwell, in minutes when its slot is free, in a zone that's hot enough.
 4. The lots in a slot never weigh more in total than its limit.
 5. Every lot that I send comes back once: placed or refused with a reason, never both.
-6. The reason is true, so a lot is never refused while the plan leaves room for it.
+6. The reason is true, so a lot is never refused while the plan leaves room for it, nor for the sake of
+   a lot that's due later.
 7. Even with a sign-off, my lot goes above its rating only if the lots before it left it no seat within
    the rating, however late. It then gets no more heat than the coolest seat that's left.
 

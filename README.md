@@ -88,6 +88,7 @@ These hold for both entry points and every request. rules.stet has their exact t
 - Placements are listed earliest due first, and so are refusals.
 - Each reason is true of the finished plan, so no lot is refused while that plan has room for it. If there
   are slots that suit a lot, `no_slot_long_enough` means that one of them really lacks the time.
+- No lot is refused for the sake of one that's due later: its reason is true even without those.
 - A call fails exactly when an id is repeated or unknown, a lot has two sign-offs, or a reference is blank.
   Its error is a fault that the request really has, and holds the id at fault.
 - A call always ends, and never panics, short of running out of memory.

@@ -126,6 +126,7 @@ pub fn assign(request: Request) -> Plan fails RequestError uses nothing {
   claim if fails error { rules.is_true_error(error, request, []) }
   claim if succeeds { rules.is_safe(request, [], result.placements) }
   claim if succeeds { rules.gives_true_reasons(request, [], result) }
+  claim if succeeds { rules.serves_urgent_first(request, [], result) }
   claim if succeeds { rules.accounts_for(request.lots, result) }
   claim if succeeds { rules.is_in_due_order(request.lots, result) }
 
@@ -144,6 +145,7 @@ pub restricted fn assign_above_rating(request: Request, sign_offs: [SignOff]) ->
   claim if succeeds { rules.is_safe(request, sign_offs, result.placements) }
   claim if succeeds { rules.overheats_only_at_need(request, result.placements) }
   claim if succeeds { rules.gives_true_reasons(request, sign_offs, result) }
+  claim if succeeds { rules.serves_urgent_first(request, sign_offs, result) }
   claim if succeeds { rules.accounts_for(request.lots, result) }
   claim if succeeds { rules.is_in_due_order(request.lots, result) }
 

@@ -248,6 +248,22 @@ pub spec fn gives_true_reasons(request: Request, sign_offs: [SignOff], plan: Pla
   }
 }
 
+pub spec fn those_due_by(due: Int, lots: [Lot], placements: [Placement]) -> [Placement] {
+  placements.filter(placed => due_of(lots, placed.lot) <= due)
+}
+
+// No lot is refused for the sake of one that's due later: its reason is true without those.
+pub spec fn serves_urgent_first(request: Request, sign_offs: [SignOff], plan: Plan) -> Bool {
+  every refusal in plan.refusals {
+    every lot in request.lots {
+      if lot.id == refusal.lot {
+        as_urgent = those_due_by(lot.due, request.lots, plan.placements)
+        is_true_reason(refusal.reason, lot, request, sign_offs, as_urgent)
+      }
+    }
+  }
+}
+
 // No slot that's hot enough for the lot, and cooler than the setpoint, has both its weight and its
 // dwell left.
 pub spec fn has_no_cooler_seat(

@@ -75,6 +75,7 @@ pub fn seat_lots(request: Request, sign_offs: [SignOff]) -> Plan {
   claim rules.accounts_for(request.lots, result)
   claim rules.is_in_due_order(request.lots, result)
   claim rules.gives_true_reasons(request, sign_offs, result)
+  claim rules.serves_urgent_first(request, sign_offs, result)
 
   sign_off_by_lot = by_lot(sign_offs)
   var rooms = empty_rooms(request)
@@ -92,6 +93,7 @@ pub fn seat_lots(request: Request, sign_offs: [SignOff]) -> Plan {
 
     // The queue is sorted, so each lot is due no earlier than those that the plan already lists.
     invariant rules.is_in_due_order(request.lots, plan)
+    invariant rules.serves_urgent_first(request, sign_offs, plan)
     invariant every later in queue[at..] { is_all_due_by(later.due, request.lots, plan) }
     invariant every id: Text {
       rules.times_listed(plan, id) == queue[..at].count(each => each.id == id)
@@ -116,10 +118,12 @@ pub fn seat_lots(request: Request, sign_offs: [SignOff]) -> Plan {
       )
       proof heat_is_needed(request, plan.placements, before, seat, lot, ceiling, placed)
       proof reasons_stay_true(request, sign_offs, plan, placed)
+      proof placing_keeps_priority(request, sign_offs, plan, placed)
       plan.placements.push(placed)
     } else {
       reason = why_refused(request.zones, rooms, lot, ceiling)
       proof refusal_is_true(request, sign_offs, plan.placements, rooms, lot, sign_off, reason)
+      proof all_are_as_urgent(request.lots, plan.placements, lot.due)
       plan.refusals.push(Refusal { lot: lot.id, reason })
     }
   }
