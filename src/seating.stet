@@ -82,9 +82,10 @@ pub fn seat_lots(request: Request, sign_offs: [SignOff]) -> Plan {
   var plan = Plan { placements: [], refusals: [] }
   queue = request.lots.sorted_by(each => each.due)
   for at, lot in queue {
+    // The rooms track what the plan has left.
     invariant are_left(rooms, request, plan.placements)
 
-    // The rooms track what the plan has left, so a seat that fits its room is a safe one.
+    // So a seat that fits its room is a safe one.
     invariant rules.is_safe(request, sign_offs, plan.placements)
 
     // Each lot takes the least heat that the rooms offer at its turn.

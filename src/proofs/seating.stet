@@ -275,8 +275,6 @@ proof fn placing_keeps_priority(
     }
   } by {
     spec before = rules.those_due_by(lot.due, request.lots, plan.placements)
-    spec after = rules.those_due_by(lot.due, request.lots, plan.placements + [placed])
-    prove after == before or after == before + [placed]
     one_reason_stays_true(refusal.reason, lot, request, sign_offs, before, placed)
   }
 }
