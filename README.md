@@ -96,19 +96,21 @@ These hold for both entry points and every request. rules.stet has their exact t
 The compiler also checks that every way to the planner goes through one of the two entry points.
 
 The proofs stop at one call's plan. They don't say that it's the best one: moving earlier lots might seat
-more, or keep a signed-off lot within its rating. They take the request's numbers and references as true.
+more, or keep a signed-off lot within its rating. They take the request's numbers and references as true,
+and they take Unicode's word for which characters are visible.
 
 ## What's checked at run time
 - The limits on a dwell, a weight and a window, where your code builds one and the compiler can't prove them.
 
 ## What's only tested
 - The order of lots that are due at the same minute, and which seat each lot gets among those that the
-  rules above allow. Tests compare these with a planner that tries every minute, in small shops with
-  generated origins and units.
+  rules above allow, such as one that's on time. Tests compare these with a planner that tries every
+  minute, in small shops with generated origins and units.
 - That sign-offs change nothing if `assign` seats all of their lots.
 - Which of the last two reasons a lot gets if both are true.
 - The words of each reason and each error. Which error a request with several faults gets isn't promised.
 - That the override is marked: an importing program can ban it, by name or as an opt-out, a restricted
   folder needs a grant for it, and the planner behind it can't be imported.
 - That 50,000 lots can be planned in 2,000 slots. That takes about 1.5 seconds, and the time grows with
-  lots times free windows. The test prints the time, and sets no limit on it.
+  lots times free windows, and with zones times slots and lots. The test prints the time, and sets no
+  limit on it.
