@@ -1,4 +1,5 @@
-// Turns a slot's free windows into its unbroken stretches of free time.
+// Turns a slot's free windows into its unbroken stretches of free time, and takes minutes out of
+// them.
 
 import ../ovenslots { Window }
 import ../rules { covers }
@@ -33,4 +34,23 @@ pub fn stretches(windows: [Window]) -> List<Window> {
   }
 
   joined
+}
+
+// Takes out the minutes from `start` up to `end`, which may reach past what an Int holds.
+pub fn take_out(edit gaps: List<Window>, start: i128, end: i128) {
+  proved require are_apart(gaps), start < end
+  claim are_apart(gaps)
+  claim every minute: Int {
+    covers(gaps, minute) == (covers(old gaps, minute) and not start <= minute < end)
+  }
+
+  first = gaps.partition_point(gap => gap.end <= start)
+  last = gaps.partition_point(gap => gap.start < end) - 1
+  if last < first { return }
+
+  // The last gap stays even if it's empty, so that taking a gap's first minutes moves no other.
+  (opens, closes) = (gaps[first].start, gaps[last].end)
+  gaps[last] = Window { start: Int(min(end, i128(closes))), end: closes }
+  gaps.remove_range(first, last)
+  if opens < start { gaps.insert(first, Window { start: opens, end: Int(start) }) }
 }

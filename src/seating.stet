@@ -169,7 +169,7 @@ fn Room.book(edit self, gap: Size, slot: Slot, lot: Lot, sign_off: SignOff?) -> 
 
   start = @gaps[gap].start
   end = start + lot.dwell
-  @gaps[gap] = Window { start: end, end: @gaps[gap].end }
+  free_time.take_out(edit @gaps, start, end)
   @grams_left -= lot.weight
   Placement {
     lot: lot.id,
