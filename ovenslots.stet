@@ -19,6 +19,9 @@ pub type Minute = Int
 // A length of time, in minutes.
 pub type Dwell = Int where it >= 1
 
+// The minutes that it takes to empty a slot and load it again.
+pub type Changeover = Int where it >= 0
+
 pub type Grams = Int where it >= 0
 
 // The minutes from `start` up to `end`, which isn't one of them.
@@ -31,8 +34,12 @@ pub data Slot {
   zone: Text,
   // These may come in any order, and may touch or overlap.
   free: List<Window>,
-  // This limits the total of all the lots that one plan puts in the slot.
+  // In a reloaded slot this limits each lot alone. In any other, it limits the total of all the
+  // lots that one plan puts there.
   weight_limit: Grams,
+  // A slot that gives one, even zero, is reloaded. At least this long passes between any two of its
+  // lots, in minutes that needn't be free.
+  changeover: Changeover? = none,
 }
 
 pub data Lot {
@@ -52,7 +59,7 @@ pub data Request { zones: List<Zone>, slots: List<Slot>, lots: List<Lot> }
 // Several may have the same reference.
 pub data SignOff { lot: Text, reference: Text, up_to: Degrees }
 
-// The lot is in the slot from `start` up to `end`, when the next one may go in.
+// The lot is in the slot from `start` up to `end`. A changeover is no part of that.
 pub data Placement {
   lot: Text,
   slot: Text,

@@ -9,7 +9,7 @@ import ./free_time
 
 part proofs/seating
 
-// What a slot still has to offer. Lots fill each gap from its start.
+// What a slot still has to offer. The gaps leave out the changeover on both sides of each lot.
 type Room { setpoint: Degrees, grams_left: Grams, gaps: List<Window> }
 
 // A place where a lot fits, as positions in the list of rooms and in that room's gaps.
@@ -163,14 +163,17 @@ fn ceiling_of(lot: Lot, sign_off: SignOff?) -> Degrees {
   if sign_off is some(signed) { max(lot.rating, signed.up_to) } else { lot.rating }
 }
 
-// Puts the lot at the start of a gap, and takes its dwell and weight out of the room.
+// Puts the lot at the start of a gap, and takes what it uses up out of the room.
 fn Room.book(edit self, gap: Size, slot: Slot, lot: Lot, sign_off: SignOff?) -> Placement {
   proved require fits(self, gap, lot, ceiling_of(lot, sign_off))
 
   start = @gaps[gap].start
   end = start + lot.dwell
-  free_time.take_out(edit @gaps, start, end)
-  @grams_left -= lot.weight
+  margin = slot.changeover else 0
+  free_time.take_out(edit @gaps, i128(start) - margin, i128(end) + margin)
+
+  // A reloaded slot is emptied after each lot, so it keeps its whole limit.
+  if slot.changeover is none { @grams_left -= lot.weight }
   Placement {
     lot: lot.id,
     slot: slot.id,

@@ -1,6 +1,6 @@
 // Short ways to write the parts of a request, and to read a plan.
 
-import ovenslots { Degrees, Dwell, Grams, Lot, Minute, Plan, Slot, Window, Zone }
+import ovenslots { Changeover, Degrees, Dwell, Grams, Lot, Minute, Plan, Slot, Window, Zone }
 
 pub fn zone(id: Str, setpoint: Degrees) -> Zone { Zone { id, setpoint } }
 
@@ -13,8 +13,9 @@ pub fn slot(
   zone_id: Str,
   free: [(Minute, Minute)] = [(0, 480)],
   limit: Grams = 1000,
+  changeover: Changeover? = none,
 ) -> Slot {
-  Slot { id, zone: zone_id, free: windows(free), weight_limit: limit }
+  Slot { id, zone: zone_id, free: windows(free), weight_limit: limit, changeover }
 }
 
 pub fn lot(

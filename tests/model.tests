@@ -1,7 +1,7 @@
 // Compares the planner with a slow one that tries every minute of every slot.
 
 import ovenslots {
-  Lot, Placement, Plan, Reason, Refusal, Request, SignOff, Slot, Window, assign,
+  Changeover, Lot, Placement, Plan, Reason, Refusal, Request, SignOff, Slot, Window, assign,
   assign_above_rating,
 }
 import random
@@ -13,6 +13,7 @@ const last_minute = 40
 fn random_shop(seed: u64) -> (Request, List<SignOff>) {
   var rng = random.new(seed)
   var request = Request { zones: [], slots: [], lots: [] }, sign_offs = List<SignOff>()
+  reloaded_thirds = rng.below(4)
   for z in 0..rng.below(5) {
     request.zones.push(zone("z{z}", rng.below(5)))
     for s in 0..rng.below(3) {
@@ -22,7 +23,8 @@ fn random_shop(seed: u64) -> (Request, List<SignOff>) {
         free.push((start, start + rng.below(last_minute - 29)))
       }
 
-      request.slots.push(slot("s{z}.{s}", "z{z}", free, rng.below(16)))
+      changeover: Changeover? = if rng.below(3) < reloaded_thirds { rng.below(6) } else { none }
+      request.slots.push(slot("s{z}.{s}", "z{z}", free, rng.below(16), changeover))
     }
   }
 
@@ -45,6 +47,8 @@ fn setpoint_of(request: Request, place: Slot) -> Int {
 }
 
 fn spare_grams(request: Request, plan: Plan, place: Slot) -> Int {
+  if place.changeover is not none { return place.weight_limit }
+
   inside = request.lots.filter(
     part => plan.placements.any(each => each.lot == part.id and each.slot == place.id)
   )
@@ -60,6 +64,15 @@ fn is_open(plan: Plan, place: Slot, start: Int, end: Int) -> Bool {
   }
 
   true
+}
+
+fn leaves_changeovers(plan: Plan, place: Slot, start: Int, end: Int) -> Bool {
+  changeover = place.changeover else return true
+  plan.placements.all(
+    each => each.slot != place.id
+      or start - each.end >= changeover
+      or each.start - end >= changeover
+  )
 }
 
 fn add_slowly(edit plan: Plan, request: Request, part: Lot, sign_off: SignOff?) {
@@ -79,6 +92,7 @@ fn add_slowly(edit plan: Plan, request: Request, part: Lot, sign_off: SignOff?) 
     for start in 0..last_minute {
       end = start + part.dwell
       if not is_open(plan, place, start, end) { continue }
+      if not leaves_changeovers(plan, place, start, end) { continue }
       minutes_late = max(end - part.due, 0)
       options.push(
         (
@@ -168,6 +182,7 @@ test "a plan is the same from any origin and in any units" (
     each.free =
       each.free.map(free => Window { start: time.read(free.start), end: time.read(free.end) })
     each.weight_limit *= gram
+    if each.changeover is some(minutes) { each.changeover = minutes * time.step }
   }
 
   for edit each in request.lots {

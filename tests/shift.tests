@@ -1,0 +1,81 @@
+// Slots that are reloaded through the shift.
+
+import ovenslots { Changeover, Dwell, Grams, Lot, Minute, Plan, Request, Slot, assign }
+import ./builders { lot, slot, summary, zone }
+
+fn oven(changeover: Changeover?, free: [(Minute, Minute)] = [(0, 480)]) -> Slot {
+  slot("s", "hot", free, 40_000, changeover)
+}
+
+fn part(id: Str, dwell: Dwell, due: Minute, weight: Grams = 1000) -> Lot {
+  lot(id, dwell: dwell, weight: weight, due: due)
+}
+
+fn shop(slots: [Slot], lots: [Lot]) -> Request {
+  Request { zones: [zone("warm", 150), zone("hot", 180)], slots, lots }
+}
+
+// The plan's summary, with the late placements marked.
+fn timetable(plan: Plan) -> List<Text> {
+  var lines = summary(plan)
+  for at, placed in plan.placements {
+    if placed.is_late { lines[at] += ", late" }
+  }
+
+  lines
+}
+
+fn outcome(slots: [Slot], lots: [Lot]) -> List<Text> { timetable(assign(shop(slots, lots))) }
+
+test "a slot that gives a changeover, even zero, limits each lot's weight alone" {
+  lots = [
+    part("A", 120, due: 120, weight: 30_000),
+    part("B", 120, due: 250, weight: 30_000),
+    part("C", 120, due: 480, weight: 40_000),
+    part("D", 30, due: 480, weight: 40_001),
+  ]
+  expect outcome([oven(15)], lots)
+    == ["A in s 0..120", "B in s 135..255, late", "C in s 270..390", "D: too heavy"]
+  expect outcome([oven(0)], lots)
+    == ["A in s 0..120", "B in s 120..240", "C in s 240..360", "D: too heavy"]
+  expect outcome([oven(none)], lots)
+    == ["A in s 0..120", "B: too heavy", "C: too heavy", "D: too heavy"]
+}
+
+test "a changeover runs through busy minutes, and none is needed at either end" {
+  free = [(0, 60), (70, 135)]
+  lots = [part("A", 60, due: 100), part("B", 60, due: 200)]
+  expect outcome([oven(15, free)], lots) == ["A in s 0..60", "B in s 75..135"]
+  expect outcome([oven(16, free)], lots) == ["A in s 0..60", "B: no slot long enough"]
+}
+
+test "a lot that goes ahead of one that's already seated leaves it the changeover" {
+  free = [(0, 30), (35, 200)]
+  lots = [part("A", 60, due: 100), part("B", 30, due: 200)]
+  expect outcome([oven(5, free)], lots) == ["A in s 35..95", "B in s 0..30"]
+  expect outcome([oven(6, free)], lots) == ["A in s 35..95", "B in s 101..131"]
+}
+
+test "where seats tie, a reloaded slot has its whole limit left" {
+  slots = [slot("Q", "hot", limit: 30_000, changeover: 0), slot("P", "hot", limit: 40_000)]
+  lots = [
+    part("A", 60, due: 60, weight: 25_000),
+    part("B", 60, due: 61, weight: 25_000),
+    part("C", 60, due: 200, weight: 5000),
+  ]
+  expect outcome(slots, lots) == ["A in Q 0..60", "B in P 0..60", "C in P 60..120"]
+}
+
+test "a negative changeover is ruled out as a negative weight is" {
+  expect Changeover.of(-1) is none and Grams.of(-1) is none
+  expect Changeover.of(0) == 0
+}
+
+test "the longest changeover is kept exactly, over the longest window" {
+  (least, most) = (Int.min_value(), Int.max_value())
+  lots = ["A", "B", "C"].map(id => part(id, 1, due: most))
+  expect outcome([oven(most, [(least, most)])], lots)
+    == ["A in s {least}..{least + 1}", "B in s 0..1", "C: no slot long enough"]
+  expect outcome([oven(most - 1, [(least, most)])], lots)
+    == ["A in s {least}..{least + 1}", "B in s -1..0", "C in s {most - 1}..{most}"]
+}
