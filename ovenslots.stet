@@ -51,6 +51,8 @@ pub data Lot {
   dwell: Dwell,
   weight: Grams,
   due: Minute,
+  // The lot never starts before this, which may be after `due`. Without one, it's always ready.
+  ready: Minute? = none,
 }
 
 pub data Request { zones: List<Zone>, slots: List<Slot>, lots: List<Lot> }

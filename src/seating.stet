@@ -45,7 +45,7 @@ spec fn fits(room: Room, gap: Int, lot: Lot, ceiling: Degrees) -> Bool {
   suits(room.setpoint, lot, ceiling)
     and lot.weight <= room.grams_left
     and 0 <= gap < room.gaps.size
-    and room.gaps[gap].start + lot.dwell <= room.gaps[gap].end
+    and earliest_start(room.gaps[gap], lot) + lot.dwell <= room.gaps[gap].end
 }
 
 spec fn has_no_seat(rooms: [Room], lot: Lot, ceiling: Degrees) -> Bool {
@@ -163,11 +163,11 @@ fn ceiling_of(lot: Lot, sign_off: SignOff?) -> Degrees {
   if sign_off is some(signed) { max(lot.rating, signed.up_to) } else { lot.rating }
 }
 
-// Puts the lot at the start of a gap, and takes what it uses up out of the room.
+// Puts the lot in a gap as early as it can go, and takes what it uses up out of the room.
 fn Room.book(edit self, gap: Size, slot: Slot, lot: Lot, sign_off: SignOff?) -> Placement {
   proved require fits(self, gap, lot, ceiling_of(lot, sign_off))
 
-  start = @gaps[gap].start
+  start = earliest_start(@gaps[gap], lot)
   end = start + lot.dwell
   margin = slot.changeover else 0
   free_time.take_out(edit @gaps, i128(start) - margin, i128(end) + margin)
@@ -205,8 +205,8 @@ fn best_seat(rooms: [Room], lot: Lot, ceiling: Degrees) -> Seat? {
     }
 
     if not suits(room.setpoint, lot, ceiling) or room.grams_left < lot.weight { continue }
-    gap = room.gaps.find_where(each => is_long_enough(each, lot)) else continue
-    rank = rank_of(room, room.gaps[gap].start + lot.dwell, lot)
+    gap = room.gaps.find_where(each => has_time(each, lot)) else continue
+    rank = rank_of(room, earliest_start(room.gaps[gap], lot) + lot.dwell, lot)
     if best_rank is some(leader) and leader <= rank { continue }
     best = Seat { room: at, gap }
     best_rank = rank
@@ -259,5 +259,9 @@ fn suits(setpoint: Degrees, lot: Lot, ceiling: Degrees) -> Bool {
   is_hot_enough(setpoint, lot) and setpoint <= ceiling
 }
 
-// A gap can be longer than an Int holds.
-fn is_long_enough(gap: Window, lot: Lot) -> Bool { i128(gap.end) - gap.start >= lot.dwell }
+fn earliest_start(gap: Window, lot: Lot) -> Minute {
+  if lot.ready is some(ready) { max(gap.start, ready) } else { gap.start }
+}
+
+// Whether the gap holds the lot's dwell once it's ready. A gap can be longer than an Int holds.
+fn has_time(gap: Window, lot: Lot) -> Bool { i128(gap.end) - earliest_start(gap, lot) >= lot.dwell }

@@ -25,8 +25,9 @@ pub fn lot(
   dwell: Dwell = 60,
   weight: Grams = 100,
   due: Minute = 480,
+  ready: Minute? = none,
 ) -> Lot {
-  Lot { id, rating, min_temperature: needs, dwell, weight, due }
+  Lot { id, rating, min_temperature: needs, dwell, weight, due, ready }
 }
 
 // Returns a line for each placement, and then one for each refusal.

@@ -29,11 +29,12 @@ fn random_shop(seed: u64) -> (Request, List<SignOff>) {
   }
 
   rng.shuffle(edit request.slots)
+  arriving_thirds = rng.below(4)
   for n in 0..rng.below(16) {
     needs: Int? = if rng.below(2) == 0 { none } else { rng.below(5) }
-    request.lots.push(
-      lot("l{n}", rng.below(5), needs, 1 + rng.below(8), rng.below(6), rng.below(last_minute))
-    )
+    due = rng.below(last_minute)
+    ready: Int? = if rng.below(3) < arriving_thirds { rng.below(last_minute) } else { none }
+    request.lots.push(lot("l{n}", rng.below(5), needs, 1 + rng.below(8), rng.below(6), due, ready))
     if rng.below(3) == 0 {
       sign_offs.push(SignOff { lot: "l{n}", reference: "ref{n}", up_to: rng.below(5) })
     }
@@ -91,6 +92,7 @@ fn add_slowly(edit plan: Plan, request: Request, part: Lot, sign_off: SignOff?) 
     degrees_over = max(setpoint - part.rating, 0)
     for start in 0..last_minute {
       end = start + part.dwell
+      if part.ready is some(ready) and start < ready { continue }
       if not is_open(plan, place, start, end) { continue }
       if not leaves_changeovers(plan, place, start, end) { continue }
       minutes_late = max(end - part.due, 0)
@@ -191,6 +193,7 @@ test "a plan is the same from any origin and in any units" (
     each.dwell *= time.step
     each.weight *= gram
     each.due = time.read(each.due)
+    each.ready = each.ready.map(minute => time.read(minute))
   }
 
   expect assign_above_rating(request, sign_offs) == expected

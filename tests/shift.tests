@@ -1,14 +1,16 @@
-// Slots that are reloaded through the shift.
+// Slots that are reloaded through the shift, and lots that become ready during it.
 
-import ovenslots { Changeover, Dwell, Grams, Lot, Minute, Plan, Request, Slot, assign }
+import ovenslots {
+  Changeover, Dwell, Grams, Lot, Minute, Plan, Request, SignOff, Slot, assign, assign_above_rating,
+}
 import ./builders { lot, slot, summary, zone }
 
 fn oven(changeover: Changeover?, free: [(Minute, Minute)] = [(0, 480)]) -> Slot {
   slot("s", "hot", free, 40_000, changeover)
 }
 
-fn part(id: Str, dwell: Dwell, due: Minute, weight: Grams = 1000) -> Lot {
-  lot(id, dwell: dwell, weight: weight, due: due)
+fn part(id: Str, dwell: Dwell, due: Minute, weight: Grams = 1000, ready: Minute? = none) -> Lot {
+  lot(id, dwell: dwell, weight: weight, due: due, ready: ready)
 }
 
 fn shop(slots: [Slot], lots: [Lot]) -> Request {
@@ -78,4 +80,43 @@ test "the longest changeover is kept exactly, over the longest window" {
     == ["A in s {least}..{least + 1}", "B in s 0..1", "C: no slot long enough"]
   expect outcome([oven(most - 1, [(least, most)])], lots)
     == ["A in s {least}..{least + 1}", "B in s -1..0", "C in s {most - 1}..{most}"]
+}
+
+test "a lot waits until it's ready, and the time ahead of it stays available" {
+  lots = [part("A", 60, due: 160, ready: 100), part("B", 91, due: 300), part("C", 90, due: 400)]
+  expect outcome([oven(10)], lots) == ["A in s 100..160", "B in s 170..261", "C in s 0..90"]
+  expect outcome([oven(none)], lots) == ["A in s 100..160", "B in s 0..91", "C in s 160..250"]
+}
+
+test "a lot that's ready after it's due is seated, and marked late" {
+  expect outcome([oven(none)], [part("A", 60, due: 50, ready: 300)]) == ["A in s 300..360, late"]
+}
+
+test "a lot that's ready before the slot is free waits for the slot" {
+  lots = [part("A", 60, due: 480, ready: each(Int.min_value(), -1, 30))]
+  expect outcome([oven(none, [(30, 480)])], lots) == ["A in s 30..90"]
+}
+
+test "the longest changeover leaves no time on either side of a lot" {
+  lots = [part("A", 60, due: 160, ready: 100), part("B", 60, due: 400)]
+  expect outcome([oven(9_223_372_036_854_775_807)], lots)
+    == ["A in s 100..160", "B: no slot long enough"]
+}
+
+fn shop_with_one_cool_slot(b_ready: Minute?) -> Request {
+  shop(
+    [slot("K", "warm", [(0, 200)], 40_000, changeover: 20), slot("H", "hot", limit: 40_000)],
+    [
+      Lot { ..part("A", 100, due: 100), rating: 160 },
+      Lot { ..part("B", 80, due: 110, ready: b_ready), rating: 160 },
+    ],
+  )
+}
+
+test "a signed-off lot waits out a changeover within its rating, if it's ready in time for that" {
+  sign_offs = [SignOff { lot: "B", reference: "ENG-7", up_to: 180 }]
+  expect timetable(assign_above_rating(shop_with_one_cool_slot(none), sign_offs))
+    == ["A in K 0..100", "B in K 120..200, late"]
+  expect timetable(assign_above_rating(shop_with_one_cool_slot(121), sign_offs))
+    == ["A in K 0..100", "B in H 121..201 under ENG-7, late"]
 }
