@@ -84,6 +84,9 @@ pub type Reason =
   | too_heavy
   // No slot that suits it and can take its weight has its dwell left in one stretch.
   | no_slot_long_enough
+  // It would have been seated but for its ready time. The other reasons take no account of that
+  // time.
+  | not_ready_in_time
 
 Reason is Shown {
   fn text(self) -> Text {
@@ -92,11 +95,18 @@ Reason is Shown {
       :no_zone_cool_enough => "no zone cool enough"
       :too_heavy => "too heavy"
       :no_slot_long_enough => "no slot long enough"
+      :not_ready_in_time => "not ready in time"
     }
   }
 }
 
-pub data Refusal { lot: Text, reason: Reason }
+pub data Refusal {
+  lot: Text,
+  reason: Reason,
+  // For `not_ready_in_time`, the latest ready time that would have got the lot a seat. Otherwise
+  // none.
+  ready_by: Minute? = none,
+}
 
 // Both lists are in order of the lots' due times.
 pub data Plan { placements: List<Placement>, refusals: List<Refusal> }

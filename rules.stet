@@ -235,6 +235,7 @@ pub spec fn is_true_reason(
         lacks_time(placements, slot, lot)
       }
     }
+    :not_ready_in_time => lot.ready is not none
   }
 }
 

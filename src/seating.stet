@@ -122,10 +122,16 @@ pub fn seat_lots(request: Request, sign_offs: [SignOff]) -> Plan {
       proof placing_keeps_priority(request, sign_offs, plan, placed)
       plan.placements.push(placed)
     } else {
-      reason = why_refused(request.zones, rooms, lot, ceiling)
+      ready_by = if lot.ready is none { none } else { latest_start(rooms, lot, ceiling) }
+      reason: Reason = if ready_by is none {
+        why_refused(request.zones, rooms, lot, ceiling)
+      } else {
+        :not_ready_in_time
+      }
+
       proof refusal_is_true(request, sign_offs, plan.placements, rooms, lot, sign_off, reason)
       proof all_are_as_urgent(request.lots, plan.placements, lot.due)
-      plan.refusals.push(Refusal { lot: lot.id, reason })
+      plan.refusals.push(Refusal { lot: lot.id, reason, ready_by })
     }
   }
 
@@ -205,7 +211,8 @@ fn best_seat(rooms: [Room], lot: Lot, ceiling: Degrees) -> Seat? {
     }
 
     if not suits(room.setpoint, lot, ceiling) or room.grams_left < lot.weight { continue }
-    gap = room.gaps.find_where(each => has_time(each, lot)) else continue
+    gap = room.gaps.find_where(each => is_long_enough(earliest_start(each, lot), each.end, lot))
+      else continue
     rank = rank_of(room, earliest_start(room.gaps[gap], lot) + lot.dwell, lot)
     if best_rank is some(leader) and leader <= rank { continue }
     best = Seat { room: at, gap }
@@ -240,7 +247,21 @@ fn rank_of(room: Room, end: Minute, lot: Lot) -> Rank {
   }
 }
 
-// Explains why `best_seat` found nothing.
+// The last minute at which the lot could start in any room, if it were always ready.
+fn latest_start(rooms: [Room], lot: Lot, ceiling: Degrees) -> Minute? {
+  var latest: Minute? = none
+  for room in rooms {
+    if not suits(room.setpoint, lot, ceiling) or room.grams_left < lot.weight { continue }
+    gap = room.gaps.last_where(each => is_long_enough(each.start, each.end, lot)) else continue
+    start = gap.end - lot.dwell
+    if latest is some(leader) and leader >= start { continue }
+    latest = start
+  }
+
+  latest
+}
+
+// Explains why the lot has no seat, even if it's always ready.
 fn why_refused(zones: [Zone], rooms: [Room], lot: Lot, ceiling: Degrees) -> Reason {
   if not zones.any(zone => is_hot_enough(zone.setpoint, lot)) { return :no_zone_hot_enough }
   if not zones.any(zone => suits(zone.setpoint, lot, ceiling)) { return :no_zone_cool_enough }
@@ -263,5 +284,5 @@ fn earliest_start(gap: Window, lot: Lot) -> Minute {
   if lot.ready is some(ready) { max(gap.start, ready) } else { gap.start }
 }
 
-// Whether the gap holds the lot's dwell once it's ready. A gap can be longer than an Int holds.
-fn has_time(gap: Window, lot: Lot) -> Bool { i128(gap.end) - earliest_start(gap, lot) >= lot.dwell }
+// A gap can be longer than an Int holds.
+fn is_long_enough(start: Minute, end: Minute, lot: Lot) -> Bool { i128(end) - start >= lot.dwell }

@@ -37,5 +37,10 @@ pub fn summary(plan: Plan) -> List<Text> {
     "{each.lot} in {each.slot} {each.start}..{each.end}{under}"
   })
 
-  placed + plan.refusals.map(each => "{each.lot}: {each.reason}")
+  refused = plan.refusals.map(each => {
+    needed = if each.ready_by is some(minute) { ", needed by {minute}" } else { "" }
+    "{each.lot}: {each.reason}{needed}"
+  })
+
+  placed + refused
 }

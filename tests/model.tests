@@ -76,7 +76,10 @@ fn leaves_changeovers(plan: Plan, place: Slot, start: Int, end: Int) -> Bool {
   )
 }
 
-fn add_slowly(edit plan: Plan, request: Request, part: Lot, sign_off: SignOff?) {
+type Outcome = seated(Placement) | refused(Reason)
+
+// Seats the lot, or else gives one of the reasons that take no account of its ready time.
+fn try_slowly(plan: Plan, request: Request, part: Lot, sign_off: SignOff?) -> Outcome {
   hot_enough =
     request.zones.filter(each => each.setpoint >= (part.min_temperature else each.setpoint))
   allowed = hot_enough.filter(
@@ -113,10 +116,7 @@ fn add_slowly(edit plan: Plan, request: Request, part: Lot, sign_off: SignOff?) 
     }
   }
 
-  if options.min_by(option => option.0) is some((_, best)) {
-    plan.placements.push(best)
-    return
-  }
+  if options.min_by(option => option.0) is some((_, best)) { return :seated(best) }
 
   reason: Reason = if hot_enough.is_empty() {
     :no_zone_hot_enough
@@ -128,7 +128,26 @@ fn add_slowly(edit plan: Plan, request: Request, part: Lot, sign_off: SignOff?) 
     :no_slot_long_enough
   }
 
-  plan.refusals.push(Refusal { lot: part.id, reason })
+  :refused(reason)
+}
+
+fn add_slowly(edit plan: Plan, request: Request, part: Lot, sign_off: SignOff?) {
+  if try_slowly(plan, request, part, sign_off) is :seated(placed) {
+    plan.placements.push(placed)
+    return
+  }
+
+  if try_slowly(plan, request, Lot { ..part, ready: none }, sign_off) is :refused(reason) {
+    plan.refusals.push(Refusal { lot: part.id, reason })
+    return
+  }
+
+  var ready_by = last_minute
+  while try_slowly(plan, request, Lot { ..part, ready: ready_by }, sign_off) is :refused(_) {
+    ready_by -= 1
+  }
+
+  plan.refusals.push(Refusal { lot: part.id, reason: :not_ready_in_time, ready_by })
 }
 
 fn plan_slowly(request: Request, sign_offs: [SignOff]) -> Plan {
@@ -156,6 +175,26 @@ test "sign-offs change nothing if every signed-off lot can be seated without the
   expect assign_above_rating(request, spare) == plan
 }
 
+// The request is planned again, with only this lot's ready time changed.
+fn is_seated_if(ready: Int?, id: Str, request: Request, sign_offs: [SignOff]) -> Bool {
+  lots = request.lots.map(each => if each.id == id { Lot { ..each, ready } } else { each })
+  assign_above_rating(Request { ..request, lots }, sign_offs).placements.any(each => each.lot == id)
+}
+
+// Nor does this ask anything of the slow planner.
+test "hurrying a refused lot seats it just when its refusal says so" (seed: u64) {
+  (request, sign_offs) = random_shop(seed)
+  for refusal in assign_above_rating(request, sign_offs).refusals {
+    would_be_seated = is_seated_if(none, refusal.lot, request, sign_offs)
+    expect (refusal.reason == :not_ready_in_time) == would_be_seated
+    expect (refusal.ready_by is not none) == would_be_seated
+    if refusal.ready_by is some(minute) {
+      expect is_seated_if(minute, refusal.lot, request, sign_offs)
+      expect not is_seated_if(minute + 1, refusal.lot, request, sign_offs)
+    }
+  }
+}
+
 // Another way to count minutes, degrees or grams. A reading of n becomes `zero + n * step`.
 type Step = Int where 1 <= it <= 1 << 50
 type Zero = Int where -(1 << 60) <= it <= 1 << 60
@@ -176,6 +215,10 @@ test "a plan is the same from any origin and in any units" (
   for edit each in expected.placements {
     each.start = time.read(each.start)
     each.end = time.read(each.end)
+  }
+
+  for edit each in expected.refusals {
+    each.ready_by = each.ready_by.map(minute => time.read(minute))
   }
 
   for edit each in request.zones { each.setpoint = heat.read(each.setpoint) }

@@ -120,3 +120,52 @@ test "a signed-off lot waits out a changeover within its rating, if it's ready i
   expect timetable(assign_above_rating(shop_with_one_cool_slot(121), sign_offs))
     == ["A in K 0..100", "B in H 121..201 under ENG-7, late"]
 }
+
+test "a lot is not ready in time only if that's all that keeps it out" {
+  lots = [
+    part("A", 60, due: 100, ready: 141),
+    part("B", 201, due: 110, ready: 50),
+    part("C", 60, due: 120, ready: 140),
+    part("D", 60, due: 130, weight: 39_001, ready: 500),
+  ]
+  expect outcome([oven(none, [(0, 200)])], lots) == [
+    "C in s 140..200, late",
+    "A: not ready in time, needed by 140",
+    "B: no slot long enough",
+    "D: too heavy",
+  ]
+}
+
+test "the latest ready time is judged at the lot's turn, though a later lot takes that seat" {
+  lots = [
+    part("A", 100, due: 300, ready: 200),
+    part("B", 60, due: 400, ready: 150),
+    part("C", 190, due: 500),
+  ]
+  expect outcome([oven(10, [(0, 300)])], lots)
+    == ["A in s 200..300", "C in s 0..190", "B: not ready in time, needed by 130"]
+}
+
+test "the latest ready time counts a seat above the rating only under a sign-off" {
+  expect timetable(assign(shop_with_one_cool_slot(121)))
+    == ["A in K 0..100", "B: not ready in time, needed by 120"]
+
+  sign_offs = [SignOff { lot: "B", reference: "ENG-7", up_to: 180 }]
+  expect timetable(assign_above_rating(shop_with_one_cool_slot(401), sign_offs))
+    == ["A in K 0..100", "B: not ready in time, needed by 400"]
+}
+
+test "the largest and smallest ready times get exact answers" {
+  (least, most) = (Int.min_value(), Int.max_value())
+  always_free = [oven(most, [(least, most)])]
+  expect outcome(always_free, [part("A", 1, due: most, ready: most)])
+    == ["A: not ready in time, needed by {most - 1}"]
+  expect outcome(always_free, [part("A", most, due: most, ready: 1)])
+    == ["A: not ready in time, needed by 0"]
+
+  lots = [part("A", 1, due: most, ready: most - 1), part("B", 1, due: most, ready: -1)]
+  expect outcome(always_free, lots)
+    == ["A in s {most - 1}..{most}", "B: not ready in time, needed by -2"]
+  expect outcome([oven(none, [(least, least + 1)])], [part("A", 1, due: 0, ready: least + 1)])
+    == ["A: not ready in time, needed by {least}"]
+}
