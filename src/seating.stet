@@ -284,5 +284,7 @@ fn earliest_start(gap: Window, lot: Lot) -> Minute {
   if lot.ready is some(ready) { max(gap.start, ready) } else { gap.start }
 }
 
-// A gap can be longer than an Int holds.
-fn is_long_enough(start: Minute, end: Minute, lot: Lot) -> Bool { i128(end) - start >= lot.dwell }
+// A lot that would finish past the last Int can't finish by `end`.
+fn is_long_enough(start: Minute, end: Minute, lot: Lot) -> Bool {
+  start.checked_add(lot.dwell) is some(finish) and finish <= end
+}
