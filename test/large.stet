@@ -27,12 +27,25 @@ fn large_shop() -> Request {
   }
 }
 
+// The same shop, with two slots in three reloaded, and a ready time for every other lot.
+fn reloading_shop() -> Request {
+  var rng = random.new(2), request = large_shop()
+  for edit each in request.slots {
+    if rng.below(3) > 0 { each.changeover = rng.below(30) }
+  }
+
+  for edit each in request.lots {
+    if rng.below(2) == 0 { each.ready = rng.below(7 * 1440) }
+  }
+
+  request
+}
+
 fn insist(holds: Bool, rule: Str) {
   if not holds { panic("the plan breaks the rule on {rule}") }
 }
 
-fn main() {
-  request = large_shop()
+fn plan_and_check(request: Request) {
   sign_offs =
     List.filled_by(lot_count / 10, n => SignOff { lot: "l{n}", reference: "ENG-{n}", up_to: 500 })
   began = Clock.monotonic()
@@ -45,16 +58,24 @@ fn main() {
 
   lots = Map.of(request.lots, each => (each.id, each))
   setpoints = Map.of(request.zones, each => (each.id, each.setpoint))
+  slots = Map.of(request.slots, each => (each.id, each))
   var loads = Map<Text, Int>(), busy_until = Map<Text, Int>()
   for placed in plan.placements.sorted_by(each => each.start) {
     lot = lots.get(placed.lot) else panic("the lots were compared above")
     setpoint = setpoints.get(placed.zone) else panic("the plan names an unknown zone")
+    slot = slots.get(placed.slot) else panic("the plan names an unknown slot")
     insist((setpoint > lot.rating) == (placed.sign_off is not none), "ratings")
     insist(placed.end - placed.start == lot.dwell, "dwell")
-    insist(busy_until.get_or_insert(placed.slot, 0) <= placed.start, "overlap")
-    busy_until[placed.slot] = placed.end
+    if lot.ready is some(ready) { insist(ready <= placed.start, "ready times") }
+    insist(busy_until.get_or_insert(placed.slot, 0) <= placed.start, "overlap and changeovers")
+    busy_until[placed.slot] = placed.end + (slot.changeover else 0)
+    if slot.changeover is not none { loads[placed.slot] = 0 }
     loads.get_or_insert(placed.slot, 0) += lot.weight
+    insist(loads.get_or_insert(placed.slot, 0) <= 250_000, "weight")
   }
+}
 
-  insist(loads.all((_, grams) => grams <= 250_000), "weight")
+fn main() {
+  plan_and_check(large_shop())
+  plan_and_check(reloading_shop())
 }
