@@ -85,11 +85,12 @@ pub spec fn respects_rating(request: Request, sign_offs: [SignOff], placed: Plac
   }
 }
 
-// A placement is for a lot of the request. It lasts exactly the dwell, in a zone that's hot enough,
-// and says whether it's late.
+// A placement is for a lot of the request. It starts once the lot is ready, lasts exactly the
+// dwell, in a zone that's hot enough, and says whether it's late.
 pub spec fn cures_lot(request: Request, placed: Placement) -> Bool {
   any lot in request.lots {
     lot.id == placed.lot
+      and (if lot.ready is some(ready) { ready <= placed.start })
       and placed.end - placed.start == lot.dwell
       and placed.is_late == (placed.end > lot.due)
       and any zone in request.zones { zone.id == placed.zone and reaches_minimum(zone, lot) }
@@ -118,6 +119,17 @@ pub spec fn never_overlap(placements: [Placement]) -> Bool {
   }
 }
 
+// Any two lots in a reloaded slot are at least its changeover apart.
+pub spec fn keeps_changeover(placements: [Placement], slot: Slot) -> Bool {
+  every i, a in placements {
+    every b in placements[..i] {
+      if slot.changeover is some(minutes) and a.slot == slot.id and b.slot == slot.id {
+        b.start - a.end >= minutes or a.start - b.end >= minutes
+      }
+    }
+  }
+}
+
 pub spec fn weight_of(lots: [Lot], id: Text) -> Int {
   if lots.first_where(lot => lot.id == id) is some(lot) { lot.weight } else { 0 }
 }
@@ -127,13 +139,28 @@ pub spec fn load(lots: [Lot], placements: [Placement], slot: Slot) -> Int {
   placements.sum(placed => if placed.slot == slot.id { weight_of(lots, placed.lot) } else { 0 })
 }
 
-pub spec fn is_taken(placements: [Placement], slot: Slot, minute: Int) -> Bool {
-  any placed in placements {
-    placed.slot == slot.id and placed.start <= minute < placed.end
+// A reloaded slot's limit is on each lot alone, and any other's is on their total.
+pub spec fn keeps_weight_limit(lots: [Lot], placements: [Placement], slot: Slot) -> Bool {
+  if slot.changeover is none {
+    load(lots, placements, slot) <= slot.weight_limit
+  } else {
+    every placed in placements {
+      if placed.slot == slot.id { weight_of(lots, placed.lot) <= slot.weight_limit }
+    }
   }
 }
 
-// The slot is free in that minute, and no lot has been put in it.
+// The minute is one of the placement's, or less than the slot's changeover from either end of it.
+pub spec fn blocks(placed: Placement, slot: Slot, minute: Int) -> Bool {
+  changeover = slot.changeover else 0
+  placed.slot == slot.id and placed.start - changeover <= minute < placed.end + changeover
+}
+
+pub spec fn is_taken(placements: [Placement], slot: Slot, minute: Int) -> Bool {
+  any placed in placements { blocks(placed, slot, minute) }
+}
+
+// The slot is free in that minute, and another lot could be in it then.
 pub spec fn is_open(placements: [Placement], slot: Slot, minute: Int) -> Bool {
   covers(slot.free, minute) and not is_taken(placements, slot, minute)
 }
@@ -141,7 +168,8 @@ pub spec fn is_open(placements: [Placement], slot: Slot, minute: Int) -> Bool {
 // All that has to be true for the ovens to be loaded as the placements say.
 pub spec fn is_safe(request: Request, sign_offs: [SignOff], placements: [Placement]) -> Bool {
   never_overlap(placements)
-    and (every slot in request.slots { load(request.lots, placements, slot) <= slot.weight_limit })
+    and (every slot in request.slots { keeps_changeover(placements, slot) })
+    and (every slot in request.slots { keeps_weight_limit(request.lots, placements, slot) })
     and every placed in placements {
       respects_rating(request, sign_offs, placed)
         and cures_lot(request, placed)
@@ -189,20 +217,49 @@ pub spec fn slot_suits(slot: Slot, zones: [Zone], lot: Lot, sign_offs: [SignOff]
   any zone in zones { zone.id == slot.zone and zone_suits(zone, lot, sign_offs) }
 }
 
-pub spec fn can_carry(lots: [Lot], placements: [Placement], slot: Slot, lot: Lot) -> Bool {
-  load(lots, placements, slot) + lot.weight <= slot.weight_limit
+pub spec fn weight_left(lots: [Lot], placements: [Placement], slot: Slot) -> Int {
+  slot.weight_limit - if slot.changeover is none { load(lots, placements, slot) } else { 0 }
 }
 
-// However the lot's dwell is laid in the slot, it meets a minute that isn't open.
-pub spec fn lacks_time(placements: [Placement], slot: Slot, lot: Lot) -> Bool {
+pub spec fn can_carry(lots: [Lot], placements: [Placement], slot: Slot, lot: Lot) -> Bool {
+  lot.weight <= weight_left(lots, placements, slot)
+}
+
+// However the lot's dwell is laid in the slot, from `earliest` on, it meets a minute that isn't
+// open.
+pub spec fn lacks_time_from(earliest: Int, placements: [Placement], slot: Slot, lot: Lot) -> Bool {
   every stay: Window {
-    if stay.end - stay.start == lot.dwell {
+    if stay.start >= earliest and stay.end - stay.start == lot.dwell {
       any minute in stay.start..stay.end { not is_open(placements, slot, minute) }
     }
   }
 }
 
-// The reason is true once these placements have been made. Each reason rules out every seat.
+// The slot would lack the time even if the lot were always ready.
+pub spec fn lacks_time(placements: [Placement], slot: Slot, lot: Lot) -> Bool {
+  lacks_time_from(Int.min_value(), placements, slot, lot)
+}
+
+pub spec fn ready_time(lot: Lot) -> Int { lot.ready else Int.min_value() }
+
+// The lot can't start at `earliest` or later in any slot that suits it.
+pub spec fn has_no_seat_from(
+  earliest: Int,
+  lot: Lot,
+  request: Request,
+  sign_offs: [SignOff],
+  placements: [Placement],
+) -> Bool {
+  every slot in request.slots {
+    if slot_suits(slot, request.zones, lot, sign_offs)
+        and can_carry(request.lots, placements, slot, lot) {
+      lacks_time_from(earliest, placements, slot, lot)
+    }
+  }
+}
+
+// The reason is true once these placements have been made. Each reason rules out every seat that
+// the lot is ready for, and all but the last rule out the others too.
 pub spec fn is_true_reason(
   reason: Reason,
   lot: Lot,
@@ -235,7 +292,8 @@ pub spec fn is_true_reason(
         lacks_time(placements, slot, lot)
       }
     }
-    :not_ready_in_time => lot.ready is not none
+    :not_ready_in_time =>
+      lot.ready is some(ready) and has_no_seat_from(ready, lot, request, sign_offs, placements)
   }
 }
 
@@ -266,7 +324,7 @@ pub spec fn serves_urgent_first(request: Request, sign_offs: [SignOff], plan: Pl
 }
 
 // No slot that's hot enough for the lot, and cooler than the setpoint, has both its weight and its
-// dwell left.
+// dwell left once it's ready.
 pub spec fn has_no_cooler_seat(
   request: Request,
   placements: [Placement],
@@ -276,7 +334,8 @@ pub spec fn has_no_cooler_seat(
   every slot in request.slots {
     every zone in request.zones {
       if zone.id == slot.zone and zone.setpoint < setpoint and reaches_minimum(zone, lot) {
-        not can_carry(request.lots, placements, slot, lot) or lacks_time(placements, slot, lot)
+        not can_carry(request.lots, placements, slot, lot)
+          or lacks_time_from(ready_time(lot), placements, slot, lot)
       }
     }
   }

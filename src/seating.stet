@@ -22,7 +22,7 @@ spec fn is_left_of(room: Room, slot: Slot, request: Request, placements: [Placem
   (every zone in request.zones {
     if zone.id == slot.zone { zone.setpoint == room.setpoint }
   })
-    and room.grams_left == slot.weight_limit - rules.load(request.lots, placements, slot)
+    and room.grams_left == rules.weight_left(request.lots, placements, slot)
     and free_time.are_apart(room.gaps)
     and every minute: Int {
       rules.covers(room.gaps, minute) == rules.is_open(placements, slot, minute)
@@ -42,8 +42,7 @@ spec fn is_sign_off_for(found: SignOff?, lot: Lot, sign_offs: [SignOff]) -> Bool
 }
 
 spec fn fits(room: Room, gap: Int, lot: Lot, ceiling: Degrees) -> Bool {
-  suits(room.setpoint, lot, ceiling)
-    and lot.weight <= room.grams_left
+  accepts(room, lot, ceiling)
     and 0 <= gap < room.gaps.size
     and earliest_start(room.gaps[gap], lot) + lot.dwell <= room.gaps[gap].end
 }
@@ -61,6 +60,48 @@ spec fn is_least_heat(setpoint: Degrees, rooms: [Room], lot: Lot, ceiling: Degre
       if fits(room, gap, lot, ceiling) { setpoint <= max(room.setpoint, lot.rating) }
     }
   }
+}
+
+spec fn accepts(room: Room, lot: Lot, ceiling: Degrees) -> Bool {
+  suits(room.setpoint, lot, ceiling) and lot.weight <= room.grams_left
+}
+
+// Whatever its ready time, the lot fits in a gap from that minute and from no later one. If there's
+// no such minute, it fits in no gap.
+spec fn is_latest_start(latest: Minute?, rooms: [Room], lot: Lot, ceiling: Degrees) -> Bool {
+  (every room in rooms {
+    every gap in room.gaps {
+      if accepts(room, lot, ceiling) and gap.start + lot.dwell <= gap.end {
+        latest is some(start) and gap.end <= start + lot.dwell
+      }
+    }
+  })
+    and if latest is some(start) {
+      any room in rooms {
+        accepts(room, lot, ceiling)
+          and any gap in room.gaps { gap.start <= start and start + lot.dwell == gap.end }
+      }
+    }
+}
+
+spec fn is_refusal_of(
+  refusal: Refusal,
+  zones: [Zone],
+  rooms: [Room],
+  lot: Lot,
+  ceiling: Degrees,
+) -> Bool {
+  refusal.lot == lot.id
+    and (if lot.ready is none {
+      refusal.ready_by is none
+    } else {
+      is_latest_start(refusal.ready_by, rooms, lot, ceiling)
+    })
+    and if refusal.ready_by is none {
+      refusal.reason == why_refused(zones, rooms, lot, ceiling)
+    } else {
+      refusal.reason == :not_ready_in_time
+    }
 }
 
 spec fn is_all_due_by(minute: Minute, lots: [Lot], plan: Plan) -> Bool {
@@ -101,6 +142,7 @@ pub fn seat_lots(request: Request, sign_offs: [SignOff]) -> Plan {
     }
 
     prove rules.due_of(request.lots, lot.id) == lot.due
+    proof gaps_are_apart(rooms, request, plan.placements)
     sign_off = sign_off_by_lot.get(lot.id)
     ceiling = ceiling_of(lot, sign_off)
     if best_seat(rooms, lot, ceiling) is some(seat) {
@@ -122,16 +164,10 @@ pub fn seat_lots(request: Request, sign_offs: [SignOff]) -> Plan {
       proof placing_keeps_priority(request, sign_offs, plan, placed)
       plan.placements.push(placed)
     } else {
-      ready_by = if lot.ready is none { none } else { latest_start(rooms, lot, ceiling) }
-      reason: Reason = if ready_by is none {
-        why_refused(request.zones, rooms, lot, ceiling)
-      } else {
-        :not_ready_in_time
-      }
-
-      proof refusal_is_true(request, sign_offs, plan.placements, rooms, lot, sign_off, reason)
+      refusal = refuse(request.zones, rooms, lot, ceiling)
+      proof refusal_is_true(request, sign_offs, plan.placements, rooms, lot, sign_off, refusal)
       proof all_are_as_urgent(request.lots, plan.placements, lot.due)
-      plan.refusals.push(Refusal { lot: lot.id, reason, ready_by })
+      plan.refusals.push(refusal)
     }
   }
 
@@ -171,7 +207,7 @@ fn ceiling_of(lot: Lot, sign_off: SignOff?) -> Degrees {
 
 // Puts the lot in a gap as early as it can go, and takes what it uses up out of the room.
 fn Room.book(edit self, gap: Size, slot: Slot, lot: Lot, sign_off: SignOff?) -> Placement {
-  proved require fits(self, gap, lot, ceiling_of(lot, sign_off))
+  proved require fits(self, gap, lot, ceiling_of(lot, sign_off)), free_time.are_apart(@gaps)
 
   start = earliest_start(@gaps[gap], lot)
   end = start + lot.dwell
@@ -247,10 +283,27 @@ fn rank_of(room: Room, end: Minute, lot: Lot) -> Rank {
   }
 }
 
+// Explains why `best_seat` found nothing.
+fn refuse(zones: [Zone], rooms: [Room], lot: Lot, ceiling: Degrees) -> Refusal {
+  proved require every room in rooms { free_time.are_apart(room.gaps) }
+  claim is_refusal_of(result, zones, rooms, lot, ceiling)
+
+  if lot.ready is not none and latest_start(rooms, lot, ceiling) is some(ready_by) {
+    return Refusal { lot: lot.id, reason: :not_ready_in_time, ready_by }
+  }
+
+  Refusal { lot: lot.id, reason: why_refused(zones, rooms, lot, ceiling) }
+}
+
 // The last minute at which the lot could start in any room, if it were always ready.
 fn latest_start(rooms: [Room], lot: Lot, ceiling: Degrees) -> Minute? {
+  proved require every room in rooms { free_time.are_apart(room.gaps) }
+  claim is_latest_start(result, rooms, lot, ceiling)
+
   var latest: Minute? = none
-  for room in rooms {
+  for at, room in rooms {
+    invariant is_latest_start(latest, rooms[..at], lot, ceiling)
+
     if not suits(room.setpoint, lot, ceiling) or room.grams_left < lot.weight { continue }
     gap = room.gaps.last_where(each => is_long_enough(each.start, each.end, lot)) else continue
     start = gap.end - lot.dwell

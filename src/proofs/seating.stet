@@ -2,33 +2,19 @@
 
 part of seating
 
-// The placement puts the lot in the slot, at the start of the gap.
-spec fn starts_gap(placed: Placement, gap: Window, slot: Slot, lot: Lot) -> Bool {
+// The placement puts the lot in the slot, inside the gap and once it's ready.
+spec fn is_in_gap(placed: Placement, gap: Window, slot: Slot, lot: Lot) -> Bool {
   placed.lot == lot.id
     and placed.slot == slot.id
     and placed.zone == slot.zone
-    and placed.start == gap.start
-    and placed.end == gap.start + lot.dwell
+    and placed.start == earliest_start(gap, lot)
+    and placed.end == placed.start + lot.dwell
     and placed.end <= gap.end
 }
 
-// `after` is `before` with one gap's first minutes, up to `end`, taken out.
-spec fn is_shortened(before: [Window], after: [Window], gap: Int, end: Int) -> Bool {
-  after.size == before.size
-    and 0 <= gap < before.size
-    and before[gap].start <= end
-    and after[gap].start == end
-    and after[gap].end == before[gap].end
-    and every i in 0..before.size { i == gap or after[i] == before[i] }
-}
-
-proof fn shortening_takes_minutes(before: [Window], after: [Window], gap: Int, end: Int) {
-  require free_time.are_apart(before), is_shortened(before, after, gap, end)
-  claim free_time.are_apart(after)
-  claim every minute: Int {
-    rules.covers(after, minute)
-      == (rules.covers(before, minute) and not before[gap].start <= minute < end)
-  }
+proof fn gaps_are_apart(rooms: [Room], request: Request, placements: [Placement]) {
+  require are_left(rooms, request, placements)
+  claim every room in rooms { free_time.are_apart(room.gaps) }
 }
 
 proof fn placing_adds_to_one_slot(
@@ -44,8 +30,7 @@ proof fn placing_adds_to_one_slot(
       + if placed.slot == slot.id { lot.weight } else { 0 }
   claim every minute: Int {
     rules.is_taken(placements + [placed], slot, minute)
-      == (rules.is_taken(placements, slot, minute)
-        or (placed.slot == slot.id and placed.start <= minute < placed.end))
+      == (rules.is_taken(placements, slot, minute) or rules.blocks(placed, slot, minute))
   }
 }
 
@@ -62,12 +47,19 @@ proof fn booking_keeps_rooms(
   require seat.room < before.size, after.size == before.size
   require every at in 0..before.size { at == seat.room or after[at] == before[at] }
   require after[seat.room].setpoint == before[seat.room].setpoint
-  require after[seat.room].grams_left == before[seat.room].grams_left - lot.weight
-  require is_shortened(before[seat.room].gaps, after[seat.room].gaps, seat.gap, placed.end)
-  require starts_gap(placed, before[seat.room].gaps[seat.gap], request.slots[seat.room], lot)
+  require after[seat.room].grams_left
+    == before[seat.room].grams_left
+      - if request.slots[seat.room].changeover is none { lot.weight } else { 0 }
+  require free_time.are_apart(after[seat.room].gaps)
+  require every minute: Int {
+    rules.covers(after[seat.room].gaps, minute)
+      == (rules.covers(before[seat.room].gaps, minute)
+        and not rules.blocks(placed, request.slots[seat.room], minute))
+  }
+
+  require placed.lot == lot.id, placed.slot == request.slots[seat.room].id
   claim are_left(after, request, placements + [placed])
 
-  shortening_takes_minutes(before[seat.room].gaps, after[seat.room].gaps, seat.gap, placed.end)
   prove every at, slot in request.slots {
     is_left_of(after[at], slot, request, placements + [placed])
   } by {
@@ -90,7 +82,7 @@ proof fn booking_is_safe(
   require seat.room < request.slots.size,
     is_left_of(room, request.slots[seat.room], request, placements)
   require fits(room, seat.gap, lot, ceiling_of(lot, sign_off))
-  require starts_gap(placed, room.gaps[seat.gap], request.slots[seat.room], lot)
+  require is_in_gap(placed, room.gaps[seat.gap], request.slots[seat.room], lot)
   require placed.is_late == (placed.end > lot.due)
   require placed.sign_off == if room.setpoint > lot.rating { sign_off?.reference } else { none }
   claim rules.is_safe(request, sign_offs, placements + [placed])
@@ -100,13 +92,22 @@ proof fn booking_is_safe(
     rules.covers(room.gaps, minute) and rules.is_open(placements, slot, minute)
   }
 
+  spec margin = slot.changeover else 0
   prove every other in placements {
-    if other.slot == slot.id { other.end <= placed.start or placed.end <= other.start }
+    if other.slot == slot.id {
+      other.end + margin <= placed.start or placed.end + margin <= other.start
+    }
+  } by {
+    prove other.start < other.end
+    spec first = max(placed.start, other.start - margin)
+    prove if first < placed.end { not rules.blocks(other, slot, first) }
   }
 
   prove rules.never_overlap(placements + [placed])
+  prove every each in request.slots { rules.keeps_changeover(placements + [placed], each) }
+  prove rules.weight_of(request.lots, placed.lot) == lot.weight
   prove every each in request.slots {
-    rules.load(request.lots, placements + [placed], each) <= each.weight_limit
+    rules.keeps_weight_limit(request.lots, placements + [placed], each)
   } by {
     placing_adds_to_one_slot(request, placements, lot, placed, each)
   }
@@ -131,11 +132,11 @@ proof fn each_id_is_queued_once(lots: [Lot], queue: [Lot]) {
   }
 }
 
-// Gaps don't touch, so a stay that's longer than each of them runs off the end of the one that it
+// Gaps don't touch, so a stay that's inside none of them runs off the end of the one that it
 // starts in.
 proof fn short_gaps_hold_no_stay(gaps: [Window], stay: Window) {
   require free_time.are_apart(gaps), stay.start < stay.end
-  require every gap in gaps { gap.end - gap.start < stay.end - stay.start }
+  require every gap in gaps { stay.start < gap.start or gap.end < stay.end }
   claim any minute in stay.start..stay.end { not rules.covers(gaps, minute) }
 
   if gaps.first_where(gap => gap.start <= stay.start < gap.end) is some(first) {
@@ -151,13 +152,14 @@ proof fn short_gaps_lack_time(
   request: Request,
   placements: [Placement],
   lot: Lot,
+  earliest: Int,
 ) {
   require is_left_of(room, slot, request, placements)
-  require every gap in room.gaps { gap.end - gap.start < lot.dwell }
-  claim rules.lacks_time(placements, slot, lot)
+  require every gap in room.gaps { gap.end - max(gap.start, earliest) < lot.dwell }
+  claim rules.lacks_time_from(earliest, placements, slot, lot)
 
   prove every stay: Window {
-    if stay.end - stay.start == lot.dwell {
+    if stay.start >= earliest and stay.end - stay.start == lot.dwell {
       any minute in stay.start..stay.end { not rules.is_open(placements, slot, minute) }
     }
   } by {
@@ -189,10 +191,40 @@ proof fn heat_is_needed(
     if max(rooms[at].setpoint, lot.rating) < setpoint
         and is_hot_enough(rooms[at].setpoint, lot)
         and lot.weight <= rooms[at].grams_left {
-      rules.lacks_time(placements, slot, lot)
+      rules.lacks_time_from(rules.ready_time(lot), placements, slot, lot)
     }
   } by {
-    short_gaps_lack_time(rooms[at], slot, request, placements, lot)
+    short_gaps_lack_time(rooms[at], slot, request, placements, lot, rules.ready_time(lot))
+  }
+}
+
+proof fn short_gaps_leave_no_seat(
+  request: Request,
+  sign_offs: [SignOff],
+  placements: [Placement],
+  rooms: [Room],
+  lot: Lot,
+  sign_off: SignOff?,
+  earliest: Int,
+) {
+  require rules.is_sound(request), are_left(rooms, request, placements)
+  require is_sign_off_for(sign_off, lot, sign_offs)
+  require every room in rooms {
+    every gap in room.gaps {
+      if accepts(room, lot, ceiling_of(lot, sign_off)) {
+        gap.end - max(gap.start, earliest) < lot.dwell
+      }
+    }
+  }
+
+  claim rules.has_no_seat_from(earliest, lot, request, sign_offs, placements)
+
+  prove every at, slot in request.slots {
+    if accepts(rooms[at], lot, ceiling_of(lot, sign_off)) {
+      rules.lacks_time_from(earliest, placements, slot, lot)
+    }
+  } by {
+    short_gaps_lack_time(rooms[at], slot, request, placements, lot, earliest)
   }
 }
 
@@ -203,24 +235,27 @@ proof fn refusal_is_true(
   rooms: [Room],
   lot: Lot,
   sign_off: SignOff?,
-  reason: Reason,
+  refusal: Refusal,
 ) {
   require rules.is_sound(request), are_left(rooms, request, placements)
   require is_sign_off_for(sign_off, lot, sign_offs)
   require has_no_seat(rooms, lot, ceiling_of(lot, sign_off))
-  require reason == why_refused(request.zones, rooms, lot, ceiling_of(lot, sign_off))
-  claim rules.is_true_reason(reason, lot, request, sign_offs, placements)
+  require is_refusal_of(refusal, request.zones, rooms, lot, ceiling_of(lot, sign_off))
+  claim rules.is_true_reason(refusal.reason, lot, request, sign_offs, placements)
 
-  spec ceiling = ceiling_of(lot, sign_off)
-
-  prove every at, slot in request.slots { rooms[at].grams_left <= slot.weight_limit }
-
-  prove every at, slot in request.slots {
-    if suits(rooms[at].setpoint, lot, ceiling) and lot.weight <= rooms[at].grams_left {
-      rules.lacks_time(placements, slot, lot)
-    }
-  } by {
-    short_gaps_lack_time(rooms[at], slot, request, placements, lot)
+  if refusal.ready_by is none {
+    prove every at, slot in request.slots { rooms[at].grams_left <= slot.weight_limit }
+    short_gaps_leave_no_seat(request, sign_offs, placements, rooms, lot, sign_off, Int.min_value())
+  } else {
+    short_gaps_leave_no_seat(
+      request,
+      sign_offs,
+      placements,
+      rooms,
+      lot,
+      sign_off,
+      rules.ready_time(lot),
+    )
   }
 }
 
