@@ -5,7 +5,7 @@ pub module
 
 import unicode
 import ./ovenslots {
-  Lot, Placement, Plan, Reason, Request, RequestError, SignOff, Slot, Window, Zone,
+  Lot, Placement, Plan, Reason, Refusal, Request, RequestError, SignOff, Slot, Window, Zone,
 }
 
 pub spec fn are_distinct(ids: [Text]) -> Bool {
@@ -318,6 +318,74 @@ pub spec fn serves_urgent_first(request: Request, sign_offs: [SignOff], plan: Pl
       if lot.id == refusal.lot {
         as_urgent = those_due_by(lot.due, request.lots, plan.placements)
         is_true_reason(refusal.reason, lot, request, sign_offs, as_urgent)
+      }
+    }
+  }
+}
+
+pub spec fn position_of(lots: [Lot], id: Text) -> Int {
+  lots.find_where(lot => lot.id == id) else lots.size
+}
+
+// Lots take their turns by due time, and then in the request's order.
+pub spec fn goes_before(lots: [Lot], first: Text, second: Text) -> Bool {
+  opaque
+
+  due_of(lots, first) < due_of(lots, second)
+    or (due_of(lots, first) == due_of(lots, second)
+      and position_of(lots, first) < position_of(lots, second))
+}
+
+pub spec fn those_ahead_of(id: Text, lots: [Lot], placements: [Placement]) -> [Placement] {
+  placements.filter(placed => goes_before(lots, placed.lot, id))
+}
+
+// The lot could start at that minute in some slot that suits it, whatever its ready time.
+pub spec fn has_seat_at(
+  start: Int,
+  lot: Lot,
+  request: Request,
+  sign_offs: [SignOff],
+  placements: [Placement],
+) -> Bool {
+  any slot in request.slots {
+    slot_suits(slot, request.zones, lot, sign_offs)
+      and can_carry(request.lots, placements, slot, lot)
+      and every minute in start..start + lot.dwell { is_open(placements, slot, minute) }
+  }
+}
+
+// After these placements, the reason is true. It's `not_ready_in_time` just if the lot has a seat
+// that it isn't ready for, and only then is there a `ready_by`, which is the last start of any such
+// seat.
+pub spec fn is_exact_refusal(
+  refusal: Refusal,
+  lot: Lot,
+  request: Request,
+  sign_offs: [SignOff],
+  placements: [Placement],
+) -> Bool {
+  opaque
+
+  is_true_reason(refusal.reason, lot, request, sign_offs, placements)
+    and (refusal.reason == :not_ready_in_time) == (refusal.ready_by is not none)
+    and if refusal.ready_by is some(latest) {
+      latest < ready_time(lot)
+        and has_seat_at(latest, lot, request, sign_offs, placements)
+        and has_no_seat_from(latest + 1, lot, request, sign_offs, placements)
+    } else {
+      has_no_seat_from(Int.min_value(), lot, request, sign_offs, placements)
+    }
+}
+
+// Each refusal is exact at its lot's turn. A later lot may then take the seat that it wasn't ready
+// for.
+pub spec fn refuses_exactly(request: Request, sign_offs: [SignOff], plan: Plan) -> Bool {
+  every refusal in plan.refusals {
+    every lot in request.lots {
+      if lot.id == refusal.lot {
+        ahead = those_ahead_of(lot.id, request.lots, plan.placements)
+        is_exact_refusal(refusal, lot, request, sign_offs, ahead)
       }
     }
   }

@@ -109,6 +109,11 @@ spec fn is_all_due_by(minute: Minute, lots: [Lot], plan: Plan) -> Bool {
     and every refusal in plan.refusals { rules.due_of(lots, refusal.lot) <= minute }
 }
 
+spec fn is_all_ahead_of(id: Text, lots: [Lot], plan: Plan) -> Bool {
+  (every placed in plan.placements { rules.goes_before(lots, placed.lot, id) })
+    and every refusal in plan.refusals { rules.goes_before(lots, refusal.lot, id) }
+}
+
 pub fn seat_lots(request: Request, sign_offs: [SignOff]) -> Plan {
   proved require rules.is_sound(request), rules.are_traceable(sign_offs, request.lots)
   claim rules.is_safe(request, sign_offs, result.placements)
@@ -117,11 +122,13 @@ pub fn seat_lots(request: Request, sign_offs: [SignOff]) -> Plan {
   claim rules.is_in_due_order(request.lots, result)
   claim rules.gives_true_reasons(request, sign_offs, result)
   claim rules.serves_urgent_first(request, sign_offs, result)
+  claim rules.refuses_exactly(request, sign_offs, result)
 
   sign_off_by_lot = by_lot(sign_offs)
   var rooms = empty_rooms(request)
   var plan = Plan { placements: [], refusals: [] }
   queue = request.lots.sorted_by(each => each.due)
+  proof queue_is_in_turn(request.lots, queue)
   for at, lot in queue {
     // The rooms track what the plan has left.
     invariant are_left(rooms, request, plan.placements)
@@ -140,6 +147,11 @@ pub fn seat_lots(request: Request, sign_offs: [SignOff]) -> Plan {
     invariant every id: Text {
       rules.times_listed(plan, id) == queue[..at].count(each => each.id == id)
     }
+
+    // The sort is stable too, so the plan so far is just what the lots ahead of this one have
+    // taken.
+    invariant every later in queue[at..] { is_all_ahead_of(later.id, request.lots, plan) }
+    invariant rules.refuses_exactly(request, sign_offs, plan)
 
     prove rules.due_of(request.lots, lot.id) == lot.due
     proof gaps_are_apart(rooms, request, plan.placements)
@@ -162,11 +174,14 @@ pub fn seat_lots(request: Request, sign_offs: [SignOff]) -> Plan {
       proof heat_is_needed(request, plan.placements, before, seat, lot, ceiling, placed)
       proof reasons_stay_true(request, sign_offs, plan, placed)
       proof placing_keeps_priority(request, sign_offs, plan, placed)
+      proof refusals_stay_exact(request, sign_offs, plan, placed)
       plan.placements.push(placed)
     } else {
       refusal = refuse(request.zones, rooms, lot, ceiling)
       proof refusal_is_true(request, sign_offs, plan.placements, rooms, lot, sign_off, refusal)
       proof all_are_as_urgent(request.lots, plan.placements, lot.due)
+      proof refusal_is_exact(request, sign_offs, plan.placements, rooms, lot, sign_off, refusal)
+      proof all_are_ahead(request.lots, plan.placements, lot.id)
       plan.refusals.push(refusal)
     }
   }
@@ -208,6 +223,11 @@ fn ceiling_of(lot: Lot, sign_off: SignOff?) -> Degrees {
 // Puts the lot in a gap as early as it can go, and takes what it uses up out of the room.
 fn Room.book(edit self, gap: Size, slot: Slot, lot: Lot, sign_off: SignOff?) -> Placement {
   proved require fits(self, gap, lot, ceiling_of(lot, sign_off)), free_time.are_apart(@gaps)
+  claim free_time.are_apart(@gaps)
+  claim every minute: Int {
+    rules.covers(@gaps, minute)
+      == (rules.covers(old @gaps, minute) and not rules.blocks(result, slot, minute))
+  }
 
   start = earliest_start(@gaps[gap], lot)
   end = start + lot.dwell

@@ -313,3 +313,71 @@ proof fn placing_keeps_priority(
     one_reason_stays_true(refusal.reason, lot, request, sign_offs, before, placed)
   }
 }
+
+proof fn queue_is_in_turn(lots: [Lot], queue: [Lot]) {
+  require rules.are_distinct(lots.map(lot => lot.id))
+  require queue.sorted((a, b) => a.due < b.due), keeps_ties(queue, lots, (a, b) => a.due < b.due)
+  claim every j in 0..queue.size {
+    every i in 0..j { rules.goes_before(lots, queue[i].id, queue[j].id) }
+  } by {
+    tied_items_kept_order(queue, lots, i, j, (a, b) => a.due < b.due)
+  }
+}
+
+proof fn all_are_ahead(lots: [Lot], placements: [Placement], id: Text) {
+  require every placed in placements { rules.goes_before(lots, placed.lot, id) }
+  claim rules.those_ahead_of(id, lots, placements) == placements
+}
+
+proof fn refusal_is_exact(
+  request: Request,
+  sign_offs: [SignOff],
+  placements: [Placement],
+  rooms: [Room],
+  lot: Lot,
+  sign_off: SignOff?,
+  refusal: Refusal,
+) {
+  require rules.is_sound(request), are_left(rooms, request, placements)
+  require is_sign_off_for(sign_off, lot, sign_offs)
+  require has_no_seat(rooms, lot, ceiling_of(lot, sign_off))
+  require is_refusal_of(refusal, request.zones, rooms, lot, ceiling_of(lot, sign_off))
+  require rules.is_true_reason(refusal.reason, lot, request, sign_offs, placements)
+  claim rules.is_exact_refusal(refusal, lot, request, sign_offs, placements)
+
+  if refusal.ready_by is some(latest) {
+    prove latest < rules.ready_time(lot)
+    prove rules.has_seat_at(latest, lot, request, sign_offs, placements)
+    short_gaps_leave_no_seat(request, sign_offs, placements, rooms, lot, sign_off, latest + 1)
+  } else {
+    short_gaps_leave_no_seat(request, sign_offs, placements, rooms, lot, sign_off, Int.min_value())
+  }
+}
+
+// A new placement comes after the turn of each lot that's been refused, so it doesn't count.
+proof fn refusals_stay_exact(
+  request: Request,
+  sign_offs: [SignOff],
+  plan: Plan,
+  placed: Placement,
+) {
+  require rules.refuses_exactly(request, sign_offs, plan)
+  require is_all_ahead_of(placed.lot, request.lots, plan)
+  claim every refusal in plan.refusals {
+    every lot in request.lots {
+      if lot.id == refusal.lot {
+        rules.is_exact_refusal(
+          refusal,
+          lot,
+          request,
+          sign_offs,
+          rules.those_ahead_of(lot.id, request.lots, plan.placements + [placed]),
+        )
+      }
+    }
+  } by {
+    prove not rules.goes_before(request.lots, placed.lot, lot.id)
+    prove rules.those_ahead_of(lot.id, request.lots, plan.placements + [placed])
+      == rules.those_ahead_of(lot.id, request.lots, plan.placements)
+  }
+}
