@@ -1,4 +1,5 @@
-// Plans one shift of a composite shop, first by the ratings alone and then with a sign-off.
+// Plans a composite shop's morning shift, first by the ratings alone and then with a sign-off. Then
+// it plans the evening, when a slot is reloaded as lots become ready.
 
 import ovenslots { Lot, Plan, Request, SignOff, Slot, Window, Zone }
 
@@ -23,6 +24,24 @@ fn morning_shift() -> Request {
   }
 }
 
+// The slot's changeover makes its limit apply to each lot alone, so it can cure 125 kg in the
+// shift.
+fn evening_shift() -> Request {
+  all_shift = Window { start: 0, end: 480 }
+  Request {
+    zones: [Zone { id: "high", setpoint: 180 }],
+    slots: [
+      Slot { id: "H1", zone: "high", free: [all_shift], weight_limit: 50_000, changeover: 15 },
+    ],
+    lots: [
+      Lot { id: "ribs", rating: 200, dwell: 90, weight: 40_000, due: 240, ready: 120 },
+      Lot { id: "skins", rating: 200, dwell: 120, weight: 45_000, due: 360 },
+      Lot { id: "clips", rating: 200, dwell: 100, weight: 40_000, due: 400 },
+      Lot { id: "doors", rating: 200, dwell: 90, weight: 20_000, due: 480, ready: 420 },
+    ],
+  }
+}
+
 fn print_plan(title: Str, plan: Plan) {
   Console.print(title)
   for placed in plan.placements {
@@ -33,7 +52,9 @@ fn print_plan(title: Str, plan: Plan) {
   }
 
   for refusal in plan.refusals {
-    Console.print("  {refusal.lot}: not seated, {refusal.reason}")
+    var line = "  {refusal.lot}: not seated, {refusal.reason}"
+    if refusal.ready_by is some(minute) { line += ", had to be ready by minute {minute}" }
+    Console.print(line)
   }
 }
 
@@ -44,4 +65,6 @@ fn main() {
   // Only for lots that an engineer has signed off.
   sign_offs = [SignOff { lot: "spars", reference: "ENG-2041", up_to: 180 }]
   print_plan("With a sign-off", ovenslots.assign_above_rating(request, sign_offs))
+
+  print_plan("With reloading and ready times", ovenslots.assign(evening_shift()))
 }

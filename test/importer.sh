@@ -29,6 +29,11 @@ With a sign-off
   gears: not seated, no zone hot enough
   molds: not seated, too heavy
   panels: not seated, no slot long enough
+With reloading and ready times
+  ribs: H1, minutes 120 to 210
+  skins: H1, minutes 225 to 345
+  clips: H1, minutes 0 to 100
+  doors: not seated, not ready in time, had to be ready by minute 390
 END
 
 # The build has to fail, with a message that has the given words.
