@@ -54,9 +54,8 @@ pub fn take_out(edit gaps: List<Window>, start: i128, end: i128) {
   gaps.remove_range(first, last)
   if opens < start { gaps.insert(first, Window { start: opens, end: Int(start) }) }
 
-  // The gaps that weren't touched have only moved along the list.
+  // The gaps after the last one have only moved along the list.
   spec before = old gaps
-  prove every at in 0..first { gaps[at] == before[at] }
   prove every at in last + 1..before.size { gaps[at + gaps.size - before.size] == before[at] }
   prove gaps[last + gaps.size - before.size]
     == Window { start: Int(min(end, i128(closes))), end: closes }

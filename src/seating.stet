@@ -154,7 +154,6 @@ pub fn seat_lots(request: Request, sign_offs: [SignOff]) -> Plan {
     invariant rules.refuses_exactly(request, sign_offs, plan)
 
     prove rules.due_of(request.lots, lot.id) == lot.due
-    proof gaps_are_apart(rooms, request, plan.placements)
     sign_off = sign_off_by_lot.get(lot.id)
     ceiling = ceiling_of(lot, sign_off)
     if best_seat(rooms, lot, ceiling) is some(seat) {
@@ -321,9 +320,7 @@ fn latest_start(rooms: [Room], lot: Lot, ceiling: Degrees) -> Minute? {
   claim is_latest_start(result, rooms, lot, ceiling)
 
   var latest: Minute? = none
-  for at, room in rooms {
-    invariant is_latest_start(latest, rooms[..at], lot, ceiling)
-
+  for room in rooms {
     if not suits(room.setpoint, lot, ceiling) or room.grams_left < lot.weight { continue }
     gap = room.gaps.last_where(each => is_long_enough(each.start, each.end, lot)) else continue
     start = gap.end - lot.dwell

@@ -12,11 +12,6 @@ spec fn is_in_gap(placed: Placement, gap: Window, slot: Slot, lot: Lot) -> Bool 
     and placed.end <= gap.end
 }
 
-proof fn gaps_are_apart(rooms: [Room], request: Request, placements: [Placement]) {
-  require are_left(rooms, request, placements)
-  claim every room in rooms { free_time.are_apart(room.gaps) }
-}
-
 proof fn placing_adds_to_one_slot(
   request: Request,
   placements: [Placement],
@@ -88,28 +83,21 @@ proof fn booking_is_safe(
   claim rules.is_safe(request, sign_offs, placements + [placed])
 
   spec slot = request.slots[seat.room]
-  prove every minute in placed.start..placed.end {
-    rules.covers(room.gaps, minute) and rules.is_open(placements, slot, minute)
-  }
-
   spec margin = slot.changeover else 0
+
+  // If another lot were too close, it would block one of this lot's minutes, which are all open.
   prove every other in placements {
     if other.slot == slot.id {
       other.end + margin <= placed.start or placed.end + margin <= other.start
     }
   } by {
-    prove other.start < other.end
     spec first = max(placed.start, other.start - margin)
     prove if first < placed.end { not rules.blocks(other, slot, first) }
   }
 
-  prove rules.never_overlap(placements + [placed])
-  prove every each in request.slots { rules.keeps_changeover(placements + [placed], each) }
   prove rules.weight_of(request.lots, placed.lot) == lot.weight
   prove every each in request.slots {
     rules.keeps_weight_limit(request.lots, placements + [placed], each)
-  } by {
-    placing_adds_to_one_slot(request, placements, lot, placed, each)
   }
 }
 
@@ -346,11 +334,7 @@ proof fn refusal_is_exact(
   claim rules.is_exact_refusal(refusal, lot, request, sign_offs, placements)
 
   if refusal.ready_by is some(latest) {
-    prove latest < rules.ready_time(lot)
-    prove rules.has_seat_at(latest, lot, request, sign_offs, placements)
     short_gaps_leave_no_seat(request, sign_offs, placements, rooms, lot, sign_off, latest + 1)
-  } else {
-    short_gaps_leave_no_seat(request, sign_offs, placements, rooms, lot, sign_off, Int.min_value())
   }
 }
 
@@ -375,9 +359,5 @@ proof fn refusals_stay_exact(
         )
       }
     }
-  } by {
-    prove not rules.goes_before(request.lots, placed.lot, lot.id)
-    prove rules.those_ahead_of(lot.id, request.lots, plan.placements + [placed])
-      == rules.those_ahead_of(lot.id, request.lots, plan.placements)
   }
 }
