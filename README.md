@@ -33,12 +33,13 @@ demo/main.stet is a longer example. Build it with `stet build demo/main.stet -o 
 ## Requests and plans
 - Times are whole minutes from any origin, weights are grams, and temperatures are whole degrees on any
   one scale. A window or a placement doesn't include its `end`. A slot's windows may touch or overlap.
-- A dwell is at least 1, a weight isn't negative, and a window doesn't end before it starts. Building a
-  value that breaks one of these panics, so pass outside data through `Dwell.of` and `Grams.of`, and
-  compare a window's ends first.
+- A dwell is at least 1, a weight or a changeover isn't negative, and a window doesn't end before it
+  starts. Building a value that breaks one of these panics, so pass outside data through `Dwell.of`,
+  `Grams.of` and `Changeover.of`, and compare a window's ends first.
 - A lot goes in a zone no hotter than its `rating`. **Set `min_temperature` too if it needs a certain
   heat,** since otherwise no zone is too cold.
-- A slot holds one lot at a time, and its weight limit is on all the lots that one plan puts in it.
+- A slot holds one lot at a time. Unless it's reloaded, its weight limit is on all the lots that one plan
+  puts in it.
 - Lots are seated earliest due first, and none is moved afterward, so another arrangement might seat
   more. One that can't finish by its due time is still seated, and its placement says `is_late`.
 - A repeated or unknown id fails the whole call with a `RequestError`.
@@ -49,6 +50,34 @@ demo/main.stet is a longer example. Build it with `stet build demo/main.stet -o 
 | `no_zone_cool_enough` | Some do, but each is hotter than the lot may go. |
 | `too_heavy` | The zones that suit it have slots, but none of those has enough weight left. |
 | `no_slot_long_enough` | No slot that suits it and can take its weight has its dwell left in one stretch. |
+| `not_ready_in_time` | It would have been seated but for its ready time. The others ignore that time. |
+
+## Reloading slots, and lots that aren't ready yet
+Give a slot a `changeover` if it's emptied and loaded again during the shift, and give a lot the minute
+when it's `ready` if it hasn't reached the ovens yet. In the example, write:
+
+```stet
+    slots: [Slot { id: "H1", zone: "high", free: [shift], weight_limit: 50_000, changeover: 15 }],
+    lots: [
+      Lot { id: "ribs", rating: 200, dwell: 90, weight: 40_000, due: 240, ready: 120 },
+      Lot { id: "clips", rating: 200, dwell: 100, weight: 40_000, due: 400 },
+      Lot { id: "doors", rating: 200, dwell: 90, weight: 20_000, due: 480, ready: 420 },
+    ],
+```
+
+    ribs: H1, 120 to 210
+    clips: H1, 0 to 100
+    doors: not ready in time
+
+- A slot that gives a changeover, even zero, is reloaded. Its weight limit applies to each lot alone, and
+  at least the changeover passes between any two of its lots.
+- Changeover minutes needn't be free ones, and none are needed before the first lot or after the last.
+  They're no part of a placement, and don't make the finished lot late.
+- A lot never starts before it's ready, and a lot that's seated later may take the time ahead of it, as the
+  clips do. One that's ready after it's due is seated if it can be, and marked late.
+- A `not_ready_in_time` refusal has a `ready_by`, which is the latest ready time that would have got the
+  lot a seat: 390 for the doors. For any other refusal it's none. It's worked out at the lot's turn, so
+  hurrying the lot may take a seat from one whose turn comes later.
 
 ## Curing above a rating
 `assign_above_rating` is the only way to seat a lot in a zone hotter than its rating. Each sign-off names
@@ -60,9 +89,10 @@ a lot, the engineer's reference, and the hottest setpoint that they allow. In th
 ```
 
 The spars are then seated, and their placement's `sign_off` is `"ENG-2041"`. A signed-off lot still takes
-a seat within its rating if there is one, and otherwise the coolest that has room. A blank reference,
-which is one with no visible character, or a second sign-off for a lot fails the call. The package can't
-tell whether a reference is genuine.
+a seat within its rating if there is one, and otherwise the coolest that has room. It keeps to its ready
+time and to changeovers, and its `ready_by` counts the hotter seats too. A blank reference, which is one
+with no visible character, or a second sign-off for a lot fails the call. The package can't tell whether a
+reference is genuine.
 
 The function is marked as an opt-out, so `stet needs` reports a program that calls it. A program can ban
 it in its package.stet, by name as here, or with `nobody may use other opt-outs`:
@@ -78,17 +108,22 @@ These hold for both entry points and every request. rules.stet has their exact t
 - `assign` never puts a lot in a zone hotter than its rating. `assign_above_rating` does so only under a
   sign-off for that lot and that heat. Each such placement carries the reference, and no other has one.
 - A signed-off lot stays within its rating if it has a seat there, however late, and otherwise takes the
-  coolest that it can. A seat is a slot that's hot enough, and still has the lot's weight and dwell after
-  the placements that are listed before it.
-- No two lots share a slot over overlapping minutes.
-- Each placement lasts exactly the lot's dwell, in minutes when its slot is free, in a zone that's hot
-  enough, and says whether it's late.
-- The lots in a slot never weigh more in total than its limit.
+  coolest that it can. A seat is a slot that's hot enough, and still has the lot's weight, and its dwell
+  once it's ready, after the placements that are listed before it and their changeovers.
+- No two lots share a slot over overlapping minutes, and any two in a reloaded slot are at least its
+  changeover apart.
+- No lot starts before it's ready. Each placement lasts exactly the lot's dwell, in minutes when its slot
+  is free, in a zone that's hot enough, and says whether it's late.
+- No lot outweighs a reloaded slot's limit, and the lots in any other slot never outweigh it in total.
 - Every lot is listed exactly once, as placed or as refused, and nothing else is listed.
 - Placements are listed earliest due first, and so are refusals.
-- Each reason is true of the finished plan, so no lot is refused while that plan has room for it. If there
-  are slots that suit a lot, `no_slot_long_enough` means that one of them really lacks the time.
+- Each reason is true of the finished plan, so no lot is refused while that plan has room for it once it's
+  ready. If there are slots that suit a lot, `no_slot_long_enough` means that one of them really lacks the
+  time. Of the finished plan, `not_ready_in_time` says only that it has no such room.
 - No lot is refused for the sake of one that's due later: its reason is true even without those.
+- A refused lot is `not_ready_in_time` exactly when the lots ahead of it, by due time and then in the
+  request's order, left it a seat that it isn't ready for. Only that refusal has a `ready_by`, which is the
+  last minute when the lot could have started in any such seat.
 - A call fails exactly when an id is repeated or unknown, a lot has two sign-offs, or a reference is blank.
   Its error is a fault that the request really has, and holds the id at fault.
 - A call always ends, and never panics, short of running out of memory.
@@ -100,17 +135,20 @@ more, or keep a signed-off lot within its rating. They take the request's number
 and they take Unicode's word for which characters are visible.
 
 ## What's checked at run time
-- The limits on a dwell, a weight and a window, where your code builds one and the compiler can't prove them.
+- The limits on a dwell, a weight, a changeover and a window, where your code builds one and the compiler
+  can't prove them.
 
 ## What's only tested
-- The order of lots that are due at the same minute, and which seat each lot gets among those that the
+- The listing of lots that are due at the same minute, and which seat each lot gets among those that the
   rules above allow, such as one that's on time. Tests compare these with a planner that tries every
   minute, in small shops with generated origins and units.
 - That sign-offs change nothing if `assign` seats all of their lots.
-- Which of the last two reasons a lot gets if both are true.
+- That calling again seats a refused lot just as its refusal says: with no ready time or at its `ready_by`
+  if it wasn't ready in time, and not a minute later.
+- Whether a lot gets `too_heavy` or `no_slot_long_enough` if both are true.
 - The words of each reason and each error. Which error a request with several faults gets isn't promised.
 - That the override is marked: an importing program can ban it, by name or as an opt-out, a restricted
   folder needs a grant for it, and the planner behind it can't be imported.
-- That 50,000 lots can be planned in 2,000 slots. That takes about 1.5 seconds, and the time grows with
-  lots times free windows, and with zones times slots and lots. The test prints the time, and sets no
-  limit on it.
+- That 50,000 lots can be planned in 2,000 slots. That takes about 1 second, or 1.5 with changeovers and
+  ready times. The time grows with lots times free windows, where each lot that waits to be ready adds a
+  window, and with zones times slots and lots. The test prints the time, and sets no limit on it.
