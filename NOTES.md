@@ -1,7 +1,14 @@
 # Notes
 
 ## Open questions about the spec
-None.
+1. **May a preference take a signed-off lot above its rating?** Read one way, a lot "can go" in any slot
+   that its sign-off allows, which would break rule 7. Rule 7 is kept: the lot gets its preferred slot only
+   if that's within its rating, or is as cool as any seat that's left. So its cart may have to be moved.
+2. **Must a caller that lists every error or every field still build?** A caller that names no preferred
+   slot is to build as before, and an unknown one is to get a new error. Stet can't give both to a `match`
+   that names every `RequestError` and has no `else`, which needs one more arm. Likewise, a pattern that
+   names every field of a `Lot` needs a `..`. A second type of failure would instead break each caller that
+   says `fails RequestError`.
 
 ## Rules that must always hold
 1. My lot never goes in a zone hotter than its rating, unless I call the marked entry point with a
@@ -17,6 +24,11 @@ None.
    the sake of a lot that's due later.
 7. Even with a sign-off, my lot goes above its rating only if the lots before it left it no seat within
    the rating once it's ready, however late. It then gets no more heat than the coolest seat that's left.
+8. My lot passes over a seat that it may have in its preferred slot only to be less late. Rules 1 to 7 say
+   which seats it may have.
+9. My lot's own preference never gets it refused.
+10. If my program names no preferred slot, it builds as it did before there were any, and gets the same
+    plans. Question 2 has the exceptions.
 
 ## Other rules that a user would notice
 - A minimum temperature is optional. Without one, any zone up to the lot's rating will do, however cold.
@@ -29,8 +41,13 @@ None.
 - A signed-off lot takes its turn by due time, so it may take the seat of one that needs no sign-off.
 - Lots that are due at the same minute are seated in the request's order.
 - Of the seats that it may have, a lot takes one that finishes on time, or else the least late. Then it
-  takes the hottest zone, the earliest finish, the slot with the least weight left, and the first listed.
-  A reloaded slot always has its whole limit left.
+  takes its preferred slot, the hottest zone, the earliest finish, the slot with the least weight left, and
+  the first listed. A reloaded slot always has its whole limit left.
+- A lot that doesn't go in its preferred slot is seated or refused just as if it had named none.
+- A preference reserves nothing, and doesn't change a lot's turn. Several lots may prefer one slot.
+- A lot keeps to its preference even if that takes the only seat of a lot whose turn comes later.
+- A preferred slot that isn't in the request fails the call, even if its id is empty or the lot would have
+  been refused. One that has no free time, or doesn't suit the lot, is no error.
 - Changeover minutes needn't be free ones, and none are needed before a slot's first lot or after its
   last. They're no part of a placement, and don't make the finished lot late.
 - Time that's left open ahead of a lot stays available to the lots that are seated after it.
