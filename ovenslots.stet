@@ -53,6 +53,8 @@ pub data Lot {
   due: Minute,
   // The lot never starts before this, which may be after `due`. Without one, it's always ready.
   ready: Minute? = none,
+  // The id of the slot where the lot is waiting.
+  preferred_slot: Text? = none,
 }
 
 pub data Request { zones: List<Zone>, slots: List<Slot>, lots: List<Lot> }
@@ -117,6 +119,7 @@ pub type RequestError =
   | duplicate_slot(Text)
   | duplicate_lot(Text)
   | unknown_zone(Text)
+  | unknown_slot(Text)
   // These are about sign-offs, and hold the lot's id.
   | duplicate_sign_off(Text)
   | unknown_lot(Text)
@@ -129,6 +132,7 @@ RequestError is Shown {
       :duplicate_slot(id) => "two slots have the id {id}"
       :duplicate_lot(id) => "two lots have the id {id}"
       :unknown_zone(id) => "a slot is in zone {id}, which isn't in the request"
+      :unknown_slot(id) => "a lot prefers slot {id}, which isn't in the request"
       :duplicate_sign_off(id) => "lot {id} has two sign-offs"
       :unknown_lot(id) => "a sign-off is for lot {id}, which isn't in the request"
       :blank_reference(id) => "the sign-off for lot {id} has a blank reference"

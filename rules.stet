@@ -19,8 +19,13 @@ pub spec fn is_sound(request: Request) -> Bool {
   are_distinct(request.zones.map(zone => zone.id))
     and are_distinct(request.slots.map(slot => slot.id))
     and are_distinct(request.lots.map(lot => lot.id))
-    and every slot in request.slots {
+    and (every slot in request.slots {
       any zone in request.zones { zone.id == slot.zone }
+    })
+    and every lot in request.lots {
+      if lot.preferred_slot is some(id) {
+        any slot in request.slots { slot.id == id }
+      }
     }
 }
 
@@ -54,6 +59,8 @@ pub spec fn is_true_error(error: RequestError, request: Request, sign_offs: [Sig
     :duplicate_slot(id) => is_repeated(slots.map(slot => slot.id), id)
     :duplicate_lot(id) => is_repeated(lots.map(lot => lot.id), id)
     :unknown_zone(id) => slots.any(slot => slot.zone == id) and zones.all(zone => zone.id != id)
+    :unknown_slot(id) =>
+      lots.any(lot => lot.preferred_slot == id) and slots.all(slot => slot.id != id)
     :duplicate_sign_off(id) => is_repeated(sign_offs.map(signed => signed.lot), id)
     :unknown_lot(id) => sign_offs.any(signed => signed.lot == id) and lots.all(lot => lot.id != id)
     :blank_reference(id) =>

@@ -17,6 +17,13 @@ pub fn check_request(request: Request) {
   for slot in request.slots {
     if not zone_ids.has(slot.zone) { fail RequestError.unknown_zone(slot.zone) }
   }
+
+  known_slots = Set.of(slot_ids)
+  for lot in request.lots {
+    if lot.preferred_slot is some(id) and not known_slots.has(id) {
+      fail RequestError.unknown_slot(id)
+    }
+  }
 }
 
 pub fn check_sign_offs(sign_offs: [SignOff], lots: [Lot]) {

@@ -24,4 +24,13 @@ test "a slot has to be in one of the request's zones" {
   expect check_request(request) fails :unknown_zone("Z")
 }
 
+test "a preferred slot has to be one of the request's slots, by its exact id" {
+  sound = sound_request()
+  check_request(Request { ..sound, lots: sound.lots + [lot("c", prefers: "s")] })
+
+  id = each("S", "s ", "", "z", "a")
+  lots = sound.lots + [lot("c", prefers: id)]
+  expect check_request(Request { ..sound, lots }) fails :unknown_slot(id)
+}
+
 expect "{RequestError.duplicate_lot("a")}" == "two lots have the id a"

@@ -26,8 +26,9 @@ pub fn lot(
   weight: Grams = 100,
   due: Minute = 480,
   ready: Minute? = none,
+  prefers: Text? = none,
 ) -> Lot {
-  Lot { id, rating, min_temperature: needs, dwell, weight, due, ready }
+  Lot { id, rating, min_temperature: needs, dwell, weight, due, ready, preferred_slot: prefers }
 }
 
 // Returns a line for each placement, and then one for each refusal.

@@ -38,6 +38,10 @@ test "both entry points say what's wrong with a request, and name the id at faul
       Request { ..sound, slots: slots + [slot("K1", "kiln")] },
       "a slot is in zone kiln, which isn't in the request",
     ),
+    (
+      Request { ..sound, lots: lots + [lot("skins", prefers: "K1")] },
+      "a lot prefers slot K1, which isn't in the request",
+    ),
   ]
   for (request, message) in cases {
     expect message_of_assign(request) == message
