@@ -53,7 +53,8 @@ pub data Lot {
   due: Minute,
   // The lot never starts before this, which may be after `due`. Without one, it's always ready.
   ready: Minute? = none,
-  // The id of the slot where the lot is waiting.
+  // The id of the slot where the lot is waiting. It goes there if it may, unless another slot would
+  // make it less late. This reserves nothing, and is never a reason to go above the rating.
   preferred_slot: Text? = none,
 }
 

@@ -125,6 +125,7 @@ pub fn seat_lots(request: Request, sign_offs: [SignOff]) -> Plan {
   claim rules.refuses_exactly(request, sign_offs, result)
 
   sign_off_by_lot = by_lot(sign_offs)
+  room_by_slot = positions_by_id(request.slots)
   var rooms = empty_rooms(request)
   var plan = Plan { placements: [], refusals: [] }
   queue = request.lots.sorted_by(each => each.due)
@@ -156,7 +157,8 @@ pub fn seat_lots(request: Request, sign_offs: [SignOff]) -> Plan {
     prove rules.due_of(request.lots, lot.id) == lot.due
     sign_off = sign_off_by_lot.get(lot.id)
     ceiling = ceiling_of(lot, sign_off)
-    if best_seat(rooms, lot, ceiling) is some(seat) {
+    preferred = if lot.preferred_slot is some(id) { room_by_slot.get(id) } else { none }
+    if best_seat(rooms, lot, ceiling, preferred) is some(seat) {
       spec before = rooms
       placed = rooms[seat.room].book(seat.gap, request.slots[seat.room], lot, sign_off)
       proof booking_keeps_rooms(request, plan.placements, before, rooms, seat, lot, placed)
@@ -194,6 +196,12 @@ fn by_lot(sign_offs: [SignOff]) -> Map<Text, SignOff> {
   claim every lot: Lot { is_sign_off_for(result.get(lot.id), lot, sign_offs) }
 
   Map.of(sign_offs, each => (each.lot, each))
+}
+
+fn positions_by_id(slots: [Slot]) -> Map<Text, Size> {
+  var positions = Map<Text, Size>()
+  for at, slot in slots { positions[slot.id] = at }
+  positions
 }
 
 fn empty_rooms(request: Request) -> List<Room> {
@@ -246,7 +254,8 @@ fn Room.book(edit self, gap: Size, slot: Slot, lot: Lot, sign_off: SignOff?) -> 
   }
 }
 
-fn best_seat(rooms: [Room], lot: Lot, ceiling: Degrees) -> Seat? {
+// `preferred` is the position of the room for the lot's preferred slot.
+fn best_seat(rooms: [Room], lot: Lot, ceiling: Degrees, preferred: Size?) -> Seat? {
   claim if result is some(seat) {
     seat.room < rooms.size
       and fits(rooms[seat.room], seat.gap, lot, ceiling)
@@ -268,7 +277,7 @@ fn best_seat(rooms: [Room], lot: Lot, ceiling: Degrees) -> Seat? {
     if not suits(room.setpoint, lot, ceiling) or room.grams_left < lot.weight { continue }
     gap = room.gaps.find_where(each => is_long_enough(earliest_start(each, lot), each.end, lot))
       else continue
-    rank = rank_of(room, earliest_start(room.gaps[gap], lot) + lot.dwell, lot)
+    rank = rank_of(room, earliest_start(room.gaps[gap], lot) + lot.dwell, lot, preferred == at)
     if best_rank is some(leader) and leader <= rank { continue }
     best = Seat { room: at, gap }
     best_rank = rank
@@ -283,6 +292,8 @@ type Rank {
   heat: Degrees,
   // All the seats that finish on time tie here.
   delivery: Minute,
+  // Staying at the preferred slot saves moving a cart, which is worth no heat and no lateness.
+  is_elsewhere: Bool,
   // Taking the hottest zone leaves the cool ones for the lots that can go nowhere else.
   coolness: i128,
   end: Minute,
@@ -292,10 +303,11 @@ type Rank {
 
 Rank is Ordered
 
-fn rank_of(room: Room, end: Minute, lot: Lot) -> Rank {
+fn rank_of(room: Room, end: Minute, lot: Lot, is_preferred: Bool) -> Rank {
   Rank {
     heat: max(room.setpoint, lot.rating),
     delivery: max(end, lot.due),
+    is_elsewhere: not is_preferred,
     coolness: -i128(room.setpoint),
     end,
     grams_left: room.grams_left,

@@ -45,3 +45,13 @@ pub fn summary(plan: Plan) -> List<Text> {
 
   placed + refused
 }
+
+// The plan's summary, with the late placements marked.
+pub fn timetable(plan: Plan) -> List<Text> {
+  var lines = summary(plan)
+  for at, placed in plan.placements {
+    if placed.is_late { lines[at] += ", late" }
+  }
+
+  lines
+}

@@ -1,9 +1,9 @@
 // Slots that are reloaded through the shift, and lots that become ready during it.
 
 import ovenslots {
-  Changeover, Dwell, Grams, Lot, Minute, Plan, Request, SignOff, Slot, assign, assign_above_rating,
+  Changeover, Dwell, Grams, Lot, Minute, Request, SignOff, Slot, assign, assign_above_rating,
 }
-import ./builders { lot, slot, summary, zone }
+import ./builders { lot, slot, timetable, zone }
 
 fn oven(changeover: Changeover?, free: [(Minute, Minute)] = [(0, 480)]) -> Slot {
   slot("s", "hot", free, 40_000, changeover)
@@ -15,16 +15,6 @@ fn part(id: Str, dwell: Dwell, due: Minute, weight: Grams = 1000, ready: Minute?
 
 fn shop(slots: [Slot], lots: [Lot]) -> Request {
   Request { zones: [zone("warm", 150), zone("hot", 180)], slots, lots }
-}
-
-// The plan's summary, with the late placements marked.
-fn timetable(plan: Plan) -> List<Text> {
-  var lines = summary(plan)
-  for at, placed in plan.placements {
-    if placed.is_late { lines[at] += ", late" }
-  }
-
-  lines
 }
 
 fn outcome(slots: [Slot], lots: [Lot]) -> List<Text> { timetable(assign(shop(slots, lots))) }
