@@ -158,7 +158,7 @@ pub fn seat_lots(request: Request, sign_offs: [SignOff]) -> Plan {
     sign_off = sign_off_by_lot.get(lot.id)
     ceiling = ceiling_of(lot, sign_off)
     preferred = if lot.preferred_slot is some(id) { room_by_slot.get(id) } else { none }
-    if best_seat(rooms, lot, ceiling, preferred) is some(seat) {
+    if choose_seat(rooms, lot, ceiling, preferred) is some(seat) {
       spec before = rooms
       placed = rooms[seat.room].book(seat.gap, request.slots[seat.room], lot, sign_off)
       proof booking_keeps_rooms(request, plan.placements, before, rooms, seat, lot, placed)
@@ -254,8 +254,25 @@ fn Room.book(edit self, gap: Size, slot: Slot, lot: Lot, sign_off: SignOff?) -> 
   }
 }
 
-// `preferred` is the position of the room for the lot's preferred slot.
-fn best_seat(rooms: [Room], lot: Lot, ceiling: Degrees, preferred: Size?) -> Seat? {
+// The lot takes its best seat, unless the room at `preferred` has one that costs no more. Putting
+// the preference in `Rank` would do the same, but slows the search for every lot.
+fn choose_seat(rooms: [Room], lot: Lot, ceiling: Degrees, preferred: Size?) -> Seat? {
+  best = try best_seat(rooms, lot, ceiling)
+  at = preferred else return best
+  within = best_seat(rooms[at..at + 1], lot, ceiling) else return best
+  wanted = Seat { room: at, gap: within.gap }
+  if cost_of(wanted, rooms, lot) == cost_of(best, rooms, lot) { wanted } else { best }
+}
+
+// The parts of a seat's rank that come ahead of a preference.
+fn cost_of(seat: Seat, rooms: [Room], lot: Lot) -> (Degrees, Minute) {
+  room = rooms[seat.room]
+  rank = rank_of(room, earliest_start(room.gaps[seat.gap], lot) + lot.dwell, lot)
+  (rank.heat, rank.delivery)
+}
+
+// The seat that the lot takes if it has no preference.
+fn best_seat(rooms: [Room], lot: Lot, ceiling: Degrees) -> Seat? {
   claim if result is some(seat) {
     seat.room < rooms.size
       and fits(rooms[seat.room], seat.gap, lot, ceiling)
@@ -277,7 +294,7 @@ fn best_seat(rooms: [Room], lot: Lot, ceiling: Degrees, preferred: Size?) -> Sea
     if not suits(room.setpoint, lot, ceiling) or room.grams_left < lot.weight { continue }
     gap = room.gaps.find_where(each => is_long_enough(earliest_start(each, lot), each.end, lot))
       else continue
-    rank = rank_of(room, earliest_start(room.gaps[gap], lot) + lot.dwell, lot, preferred == at)
+    rank = rank_of(room, earliest_start(room.gaps[gap], lot) + lot.dwell, lot)
     if best_rank is some(leader) and leader <= rank { continue }
     best = Seat { room: at, gap }
     best_rank = rank
@@ -292,8 +309,6 @@ type Rank {
   heat: Degrees,
   // All the seats that finish on time tie here.
   delivery: Minute,
-  // Staying at the preferred slot saves moving a cart, which is worth no heat and no lateness.
-  is_elsewhere: Bool,
   // Taking the hottest zone leaves the cool ones for the lots that can go nowhere else.
   coolness: i128,
   end: Minute,
@@ -303,11 +318,10 @@ type Rank {
 
 Rank is Ordered
 
-fn rank_of(room: Room, end: Minute, lot: Lot, is_preferred: Bool) -> Rank {
+fn rank_of(room: Room, end: Minute, lot: Lot) -> Rank {
   Rank {
     heat: max(room.setpoint, lot.rating),
     delivery: max(end, lot.due),
-    is_elsewhere: not is_preferred,
     coolness: -i128(room.setpoint),
     end,
     grams_left: room.grams_left,
