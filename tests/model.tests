@@ -40,6 +40,11 @@ fn random_shop(seed: u64) -> (Request, List<SignOff>) {
     }
   }
 
+  preferring_thirds = rng.below(4)
+  for edit each in request.lots {
+    if rng.below(3) < preferring_thirds { each.preferred_slot = rng.choice(request.slots)?.id }
+  }
+
   (request, sign_offs)
 }
 
@@ -93,6 +98,7 @@ fn try_slowly(plan: Plan, request: Request, part: Lot, sign_off: SignOff?) -> Ou
   for place in strong {
     setpoint = setpoint_of(request, place)
     degrees_over = max(setpoint - part.rating, 0)
+    moves = if part.preferred_slot == place.id { 0 } else { 1 }
     for start in 0..last_minute {
       end = start + part.dwell
       if part.ready is some(ready) and start < ready { continue }
@@ -101,7 +107,7 @@ fn try_slowly(plan: Plan, request: Request, part: Lot, sign_off: SignOff?) -> Ou
       minutes_late = max(end - part.due, 0)
       options.push(
         (
-          [degrees_over, minutes_late, -setpoint, end, spare_grams(request, plan, place)],
+          [degrees_over, minutes_late, moves, -setpoint, end, spare_grams(request, plan, place)],
           Placement {
             lot: part.id,
             slot: place.id,
@@ -195,6 +201,51 @@ test "hurrying a refused lot seats it just when its refusal says so" (seed: u64)
   }
 }
 
+// The request is planned again, with only this lot's preference changed.
+fn plan_if_prefers(slot_id: Text?, id: Str, request: Request, sign_offs: [SignOff]) -> Plan {
+  lots = request.lots.map(each => if each.id == id {
+    Lot { ..each, preferred_slot: slot_id }
+  } else {
+    each
+  })
+
+  assign_above_rating(Request { ..request, lots }, sign_offs)
+}
+
+// Nor does this.
+test "a lot's preference either gets it that slot, no later and no hotter, or changes nothing" (
+  seed: u64,
+) {
+  (request, sign_offs) = random_shop(seed)
+  plan = assign_above_rating(request, sign_offs)
+  for part in request.lots {
+    without = plan_if_prefers(none, part.id, request, sign_offs)
+    if plan == without { continue }
+
+    placed = plan.placements.filter(each => each.lot == part.id)[0]
+    otherwise = without.placements.filter(each => each.lot == part.id)[0]
+    expect part.preferred_slot == placed.slot and placed.slot != otherwise.slot
+    expect max(placed.end, part.due) == max(otherwise.end, part.due)
+    expect degrees_over_rating(placed, part, request)
+      == degrees_over_rating(otherwise, part, request)
+  }
+}
+
+fn degrees_over_rating(placed: Placement, part: Lot, request: Request) -> Int {
+  max(request.zones.filter(each => each.id == placed.zone)[0].setpoint - part.rating, 0)
+}
+
+// This is what preferences are for: planning again needn't move a cart.
+test "a plan stays the same if each lot prefers the slot that it was given" (seed: u64) {
+  var (request, sign_offs) = random_shop(seed)
+  plan = assign_above_rating(request, sign_offs)
+  for edit part in request.lots {
+    part.preferred_slot = plan.placements.first_where(each => each.lot == part.id)?.slot
+  }
+
+  expect assign_above_rating(request, sign_offs) == plan
+}
+
 // Another way to count minutes, degrees or grams. A reading of n becomes `zero + n * step`.
 type Step = Int where 1 <= it <= 1 << 50
 type Zero = Int where -(1 << 60) <= it <= 1 << 60
@@ -254,4 +305,19 @@ test "the random shops reach every reason, late lots and sign-offs" {
   for reason in Reason.all { expect refusals.count(each => each.reason == reason) >= 10 }
   expect placements.count(each => each.is_late) >= 10
   expect placements.count(each => each.sign_off is not none) >= 10
+}
+
+test "the random shops reach preferences that change a seat, and ones that are passed over" {
+  var changed = 0, passed_over = 0
+  for seed in 0..300 {
+    (request, sign_offs) = random_shop(u64(seed))
+    for placed in assign_above_rating(request, sign_offs).placements {
+      wanted = request.lots.filter(each => each.id == placed.lot)[0].preferred_slot else continue
+      without = plan_if_prefers(none, placed.lot, request, sign_offs)
+      if not without.placements.has(placed) { changed += 1 }
+      if placed.slot != wanted { passed_over += 1 }
+    }
+  }
+
+  expect changed >= 10 and passed_over >= 10
 }
