@@ -1,6 +1,6 @@
 // Plans far more than a shop's shift, and checks the plan by itself.
 
-import ovenslots { Lot, Request, SignOff, Slot, Window, Zone }
+import ovenslots { Lot, Plan, Request, SignOff, Slot, Window, Zone }
 import random
 
 const lot_count = 50_000
@@ -41,11 +41,18 @@ fn reloading_shop() -> Request {
   request
 }
 
+// The request again, with each seated lot waiting at the slot that the plan gave it.
+fn staged(take request: Request, plan: Plan) -> Request {
+  given = Map.of(plan.placements, each => (each.lot, each.slot))
+  for edit each in request.lots { each.preferred_slot = given.get(each.id) }
+  request
+}
+
 fn insist(holds: Bool, rule: Str) {
   if not holds { panic("the plan breaks the rule on {rule}") }
 }
 
-fn plan_and_check(request: Request) {
+fn plan_and_check(request: Request) -> Plan {
   sign_offs =
     List.filled_by(lot_count / 10, n => SignOff { lot: "l{n}", reference: "ENG-{n}", up_to: 500 })
   began = Clock.monotonic()
@@ -73,9 +80,13 @@ fn plan_and_check(request: Request) {
     loads.get_or_insert(placed.slot, 0) += lot.weight
     insist(loads.get_or_insert(placed.slot, 0) <= 250_000, "weight")
   }
+
+  plan
 }
 
 fn main() {
-  plan_and_check(large_shop())
-  plan_and_check(reloading_shop())
+  _ = plan_and_check(large_shop())
+  request = reloading_shop()
+  plan = plan_and_check(request)
+  insist(plan_and_check(staged(request, plan)) == plan, "preferences")
 }
