@@ -149,6 +149,7 @@ pub fn assign(request: Request) -> Plan fails RequestError uses nothing {
   claim succeeds == rules.is_sound(request)
   claim if fails error { rules.is_true_error(error, request, []) }
   claim if succeeds { rules.is_safe(request, [], result.placements) }
+  claim if succeeds { rules.honors_preferences(request, result.placements) }
   claim if succeeds { rules.gives_true_reasons(request, [], result) }
   claim if succeeds { rules.serves_urgent_first(request, [], result) }
   claim if succeeds { rules.refuses_exactly(request, [], result) }
@@ -169,6 +170,7 @@ pub restricted fn assign_above_rating(request: Request, sign_offs: [SignOff]) ->
   claim if fails error { rules.is_true_error(error, request, sign_offs) }
   claim if succeeds { rules.is_safe(request, sign_offs, result.placements) }
   claim if succeeds { rules.overheats_only_at_need(request, result.placements) }
+  claim if succeeds { rules.honors_preferences(request, result.placements) }
   claim if succeeds { rules.gives_true_reasons(request, sign_offs, result) }
   claim if succeeds { rules.serves_urgent_first(request, sign_offs, result) }
   claim if succeeds { rules.refuses_exactly(request, sign_offs, result) }

@@ -433,3 +433,60 @@ pub spec fn needs_its_heat(request: Request, earlier: [Placement], placed: Place
 pub spec fn overheats_only_at_need(request: Request, placements: [Placement]) -> Bool {
   every at, placed in placements { needs_its_heat(request, placements[..at], placed) }
 }
+
+// Once it's ready, the lot could have this stay in the slot, in a zone no hotter than `hottest`.
+pub spec fn is_seat(
+  stay: Window,
+  slot: Slot,
+  lot: Lot,
+  hottest: Int,
+  request: Request,
+  placements: [Placement],
+) -> Bool {
+  (any zone in request.zones {
+    zone.id == slot.zone and reaches_minimum(zone, lot) and zone.setpoint <= hottest
+  })
+    and can_carry(request.lots, placements, slot, lot)
+    and stay.start >= ready_time(lot)
+    and stay.end - stay.start == lot.dwell
+    and every minute in stay.start..stay.end { is_open(placements, slot, minute) }
+}
+
+pub spec fn minutes_late(end: Int, lot: Lot) -> Int { max(end - lot.due, 0) }
+
+// The lot was right to take its placement and not that stay. No preference makes it later. It
+// leaves its preferred slot only to be less late, and otherwise goes there as early as it can.
+pub spec fn is_no_worse(placed: Placement, stay: Window, slot: Slot, lot: Lot) -> Bool {
+  if lot.preferred_slot != slot.id {
+    minutes_late(placed.end, lot) <= minutes_late(stay.end, lot)
+  } else if placed.slot != slot.id {
+    minutes_late(placed.end, lot) < minutes_late(stay.end, lot)
+  } else {
+    placed.start <= stay.start
+  }
+}
+
+// The placement is no worse than any seat that the earlier ones left its lot, and that it may have.
+// Those are the seats within its rating, or if it went above that, the ones that are no hotter.
+// `needs_its_heat` is what keeps it from going hotter than it has to.
+pub spec fn is_well_chosen(request: Request, earlier: [Placement], placed: Placement) -> Bool {
+  opaque
+
+  every lot in request.lots {
+    every zone in request.zones {
+      if lot.id == placed.lot and zone.id == placed.zone {
+        every slot in request.slots {
+          every stay: Window {
+            if is_seat(stay, slot, lot, max(lot.rating, zone.setpoint), request, earlier) {
+              is_no_worse(placed, stay, slot, lot)
+            }
+          }
+        }
+      }
+    }
+  }
+}
+
+pub spec fn honors_preferences(request: Request, placements: [Placement]) -> Bool {
+  every at, placed in placements { is_well_chosen(request, placements[..at], placed) }
+}

@@ -62,6 +62,48 @@ spec fn is_least_heat(setpoint: Degrees, rooms: [Room], lot: Lot, ceiling: Degre
   }
 }
 
+spec fn delivery_in(gap: Window, lot: Lot) -> Int {
+  max(earliest_start(gap, lot) + lot.dwell, lot.due)
+}
+
+// The lot fits in the seat, and in no earlier gap of that room. No seat takes less heat, and none
+// that takes as little is less late.
+spec fn is_least_cost(seat: Seat, rooms: [Room], lot: Lot, ceiling: Degrees) -> Bool {
+  seat.room < rooms.size
+    and fits(rooms[seat.room], seat.gap, lot, ceiling)
+    and (every gap in 0..seat.gap { not fits(rooms[seat.room], gap, lot, ceiling) })
+    and is_least_heat(rooms[seat.room].setpoint, rooms, lot, ceiling)
+    and every room in rooms {
+      every gap in 0..room.gaps.size {
+        if is_rival(room, gap, rooms[seat.room], lot, ceiling) {
+          delivery_in(rooms[seat.room].gaps[seat.gap], lot) <= delivery_in(room.gaps[gap], lot)
+        }
+      }
+    }
+}
+
+// The lot fits in the gap, with no more heat above its rating than in the chosen room.
+spec fn is_rival(room: Room, gap: Int, chosen: Room, lot: Lot, ceiling: Degrees) -> Bool {
+  fits(room, gap, lot, ceiling) and room.setpoint <= max(chosen.setpoint, lot.rating)
+}
+
+// The seat is one of least cost, and is in the preferred room unless every seat there costs more.
+spec fn is_choice(seat: Seat, rooms: [Room], lot: Lot, ceiling: Degrees, preferred: Size?) -> Bool {
+  is_least_cost(seat, rooms, lot, ceiling)
+    and if preferred is some(at) and at != seat.room {
+      at < rooms.size and every gap in 0..rooms[at].gaps.size {
+        if is_rival(rooms[at], gap, rooms[seat.room], lot, ceiling) {
+          delivery_in(rooms[seat.room].gaps[seat.gap], lot) < delivery_in(rooms[at].gaps[gap], lot)
+        }
+      }
+    }
+}
+
+spec fn is_position_of(found: Size?, id: Text?, slots: [Slot]) -> Bool {
+  (if found is some(at) { at < slots.size })
+    and every at, slot in slots { (found == at) == (id == slot.id) }
+}
+
 spec fn accepts(room: Room, lot: Lot, ceiling: Degrees) -> Bool {
   suits(room.setpoint, lot, ceiling) and lot.weight <= room.grams_left
 }
@@ -118,6 +160,7 @@ pub fn seat_lots(request: Request, sign_offs: [SignOff]) -> Plan {
   proved require rules.is_sound(request), rules.are_traceable(sign_offs, request.lots)
   claim rules.is_safe(request, sign_offs, result.placements)
   claim rules.overheats_only_at_need(request, result.placements)
+  claim rules.honors_preferences(request, result.placements)
   claim rules.accounts_for(request.lots, result)
   claim rules.is_in_due_order(request.lots, result)
   claim rules.gives_true_reasons(request, sign_offs, result)
@@ -137,8 +180,10 @@ pub fn seat_lots(request: Request, sign_offs: [SignOff]) -> Plan {
     // So a seat that fits its room is a safe one.
     invariant rules.is_safe(request, sign_offs, plan.placements)
 
-    // Each lot takes the least heat that the rooms offer at its turn.
+    // Each lot takes the least heat that the rooms offer at its turn, then the least lateness, and
+    // then its preferred slot.
     invariant rules.overheats_only_at_need(request, plan.placements)
+    invariant rules.honors_preferences(request, plan.placements)
     invariant rules.gives_true_reasons(request, sign_offs, plan)
 
     // The queue is sorted, so each lot is due no earlier than those that the plan already lists.
@@ -173,6 +218,9 @@ pub fn seat_lots(request: Request, sign_offs: [SignOff]) -> Plan {
         placed,
       )
       proof heat_is_needed(request, plan.placements, before, seat, lot, ceiling, placed)
+      proof choice_is_honored(
+        request, plan.placements, before, seat, lot, ceiling, preferred, placed,
+      )
       proof reasons_stay_true(request, sign_offs, plan, placed)
       proof placing_keeps_priority(request, sign_offs, plan, placed)
       proof refusals_stay_exact(request, sign_offs, plan, placed)
@@ -199,8 +247,16 @@ fn by_lot(sign_offs: [SignOff]) -> Map<Text, SignOff> {
 }
 
 fn positions_by_id(slots: [Slot]) -> Map<Text, Size> {
+  proved require rules.are_distinct(slots.map(each => each.id))
+  claim every id: Text { is_position_of(result.get(id), id, slots) }
+
   var positions = Map<Text, Size>()
-  for at, slot in slots { positions[slot.id] = at }
+  for at, slot in slots {
+    invariant every id: Text { is_position_of(positions.get(id), id, slots[..at]) }
+
+    positions[slot.id] = at
+  }
+
   positions
 }
 
@@ -230,6 +286,7 @@ fn ceiling_of(lot: Lot, sign_off: SignOff?) -> Degrees {
 // Puts the lot in a gap as early as it can go, and takes what it uses up out of the room.
 fn Room.book(edit self, gap: Size, slot: Slot, lot: Lot, sign_off: SignOff?) -> Placement {
   proved require fits(self, gap, lot, ceiling_of(lot, sign_off)), free_time.are_apart(@gaps)
+  claim @grams_left == old @grams_left - if slot.changeover is none { lot.weight } else { 0 }
   claim free_time.are_apart(@gaps)
   claim every minute: Int {
     rules.covers(@gaps, minute)
@@ -257,6 +314,11 @@ fn Room.book(edit self, gap: Size, slot: Slot, lot: Lot, sign_off: SignOff?) -> 
 // The lot takes its best seat, unless the room at `preferred` has one that costs no more. Putting
 // the preference in `Rank` would do the same, but slows the search for every lot.
 fn choose_seat(rooms: [Room], lot: Lot, ceiling: Degrees, preferred: Size?) -> Seat? {
+  proved require every room in rooms { free_time.are_apart(room.gaps) }
+  proved require if preferred is some(at) { at < rooms.size }
+  claim if result is some(seat) { is_choice(seat, rooms, lot, ceiling, preferred) }
+  claim if result is none { has_no_seat(rooms, lot, ceiling) }
+
   best = try best_seat(rooms, lot, ceiling)
   at = preferred else return best
   within = best_seat(rooms[at..at + 1], lot, ceiling) else return best
@@ -266,6 +328,8 @@ fn choose_seat(rooms: [Room], lot: Lot, ceiling: Degrees, preferred: Size?) -> S
 
 // The parts of a seat's rank that come ahead of a preference.
 fn cost_of(seat: Seat, rooms: [Room], lot: Lot) -> (Degrees, Minute) {
+  proved require seat.room < rooms.size, fits(rooms[seat.room], seat.gap, lot, Int.max_value())
+
   room = rooms[seat.room]
   rank = rank_of(room, earliest_start(room.gaps[seat.gap], lot) + lot.dwell, lot)
   (rank.heat, rank.delivery)
@@ -273,12 +337,8 @@ fn cost_of(seat: Seat, rooms: [Room], lot: Lot) -> (Degrees, Minute) {
 
 // The seat that the lot takes if it has no preference.
 fn best_seat(rooms: [Room], lot: Lot, ceiling: Degrees) -> Seat? {
-  claim if result is some(seat) {
-    seat.room < rooms.size
-      and fits(rooms[seat.room], seat.gap, lot, ceiling)
-      and is_least_heat(rooms[seat.room].setpoint, rooms, lot, ceiling)
-  }
-
+  proved require every room in rooms { free_time.are_apart(room.gaps) }
+  claim if result is some(seat) { is_least_cost(seat, rooms, lot, ceiling) }
   claim if result is none { has_no_seat(rooms, lot, ceiling) }
 
   var best: Seat? = none, best_rank: Rank? = none
@@ -286,9 +346,9 @@ fn best_seat(rooms: [Room], lot: Lot, ceiling: Degrees) -> Seat? {
     invariant (best is none) == (best_rank is none)
     invariant if best is none { has_no_seat(rooms[..at], lot, ceiling) }
     invariant if best is some(seat) and best_rank is some(leader) {
-      seat.room < at
+      is_least_cost(seat, rooms[..at], lot, ceiling)
         and leader.heat == max(rooms[seat.room].setpoint, lot.rating)
-        and is_least_heat(rooms[seat.room].setpoint, rooms[..at], lot, ceiling)
+        and leader.delivery == delivery_in(rooms[seat.room].gaps[seat.gap], lot)
     }
 
     if not suits(room.setpoint, lot, ceiling) or room.grams_left < lot.weight { continue }

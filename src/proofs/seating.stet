@@ -186,6 +186,61 @@ proof fn heat_is_needed(
   }
 }
 
+// A stay whose minutes are all open is inside one gap, where the lot could start no later.
+proof fn seat_is_in_a_gap(
+  room: Room,
+  slot: Slot,
+  request: Request,
+  placements: [Placement],
+  lot: Lot,
+  hottest: Int,
+  stay: Window,
+) {
+  require is_left_of(room, slot, request, placements)
+  require rules.is_seat(stay, slot, lot, hottest, request, placements)
+  claim is_hot_enough(room.setpoint, lot), room.setpoint <= hottest, lot.weight <= room.grams_left
+  claim any gap in room.gaps {
+    earliest_start(gap, lot) <= stay.start and stay.end <= gap.end
+  }
+
+  if every gap in room.gaps { stay.start < gap.start or gap.end < stay.end } {
+    short_gaps_hold_no_stay(room.gaps, stay)
+  }
+}
+
+// Each seat that the lot may have is in a gap that `choose_seat` compared with the one it chose.
+proof fn choice_is_honored(
+  request: Request,
+  placements: [Placement],
+  rooms: [Room],
+  seat: Seat,
+  lot: Lot,
+  ceiling: Degrees,
+  preferred: Size?,
+  placed: Placement,
+) {
+  require rules.is_sound(request), request.lots.has(lot), are_left(rooms, request, placements)
+  require rules.honors_preferences(request, placements)
+  require lot.rating <= ceiling, is_position_of(preferred, lot.preferred_slot, request.slots)
+  require is_choice(seat, rooms, lot, ceiling, preferred)
+  require is_in_gap(placed, rooms[seat.room].gaps[seat.gap], request.slots[seat.room], lot)
+  claim rules.honors_preferences(request, placements + [placed])
+
+  spec hottest = max(lot.rating, rooms[seat.room].setpoint)
+
+  prove every at, slot in request.slots {
+    every stay: Window {
+      if rules.is_seat(stay, slot, lot, hottest, request, placements) {
+        rules.is_no_worse(placed, stay, slot, lot)
+      }
+    }
+  } by {
+    seat_is_in_a_gap(rooms[at], slot, request, placements, lot, hottest, stay)
+  }
+
+  prove rules.is_well_chosen(request, placements, placed)
+}
+
 proof fn short_gaps_leave_no_seat(
   request: Request,
   sign_offs: [SignOff],
