@@ -100,6 +100,8 @@ spec fn is_choice(seat: Seat, rooms: [Room], lot: Lot, ceiling: Degrees, preferr
 }
 
 spec fn is_position_of(found: Size?, id: Text?, slots: [Slot]) -> Bool {
+  opaque
+
   (if found is some(at) { at < slots.size })
     and every at, slot in slots { (found == at) == (id == slot.id) }
 }
@@ -286,6 +288,8 @@ fn ceiling_of(lot: Lot, sign_off: SignOff?) -> Degrees {
 // Puts the lot in a gap as early as it can go, and takes what it uses up out of the room.
 fn Room.book(edit self, gap: Size, slot: Slot, lot: Lot, sign_off: SignOff?) -> Placement {
   proved require fits(self, gap, lot, ceiling_of(lot, sign_off)), free_time.are_apart(@gaps)
+  claim is_in_gap(result, (old @gaps)[gap], slot, lot)
+  claim result.sign_off == if old @setpoint > lot.rating { sign_off?.reference } else { none }
   claim @grams_left == old @grams_left - if slot.changeover is none { lot.weight } else { 0 }
   claim free_time.are_apart(@gaps)
   claim every minute: Int {
