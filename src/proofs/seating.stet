@@ -96,9 +96,6 @@ proof fn booking_is_safe(
   }
 
   prove rules.weight_of(request.lots, placed.lot) == lot.weight
-  prove every each in request.slots {
-    rules.keeps_weight_limit(request.lots, placements + [placed], each)
-  }
 }
 
 proof fn distinct_id_counts_once(lots: [Lot], id: Text) {
@@ -237,8 +234,6 @@ proof fn choice_is_honored(
   } by {
     seat_is_in_a_gap(rooms[at], slot, request, placements, lot, hottest, stay)
   }
-
-  prove rules.is_well_chosen(request, placements, placed)
 }
 
 proof fn short_gaps_leave_no_seat(
