@@ -1,5 +1,6 @@
 // Plans a composite shop's morning shift, first by the ratings alone and then with a sign-off. Then
-// it plans the evening, when a slot is reloaded as lots become ready.
+// it plans the evening, when a slot is reloaded as lots become ready, and the night, when a rush
+// lot arrives after the others have been wheeled to their slots.
 
 import ovenslots { Lot, Plan, Request, SignOff, Slot, Window, Zone }
 
@@ -42,6 +43,28 @@ fn evening_shift() -> Request {
   }
 }
 
+fn night_shift() -> Request {
+  all_shift = Window { start: 0, end: 480 }
+  Request {
+    zones: [Zone { id: "high", setpoint: 180 }],
+    slots: [
+      Slot { id: "H1", zone: "high", free: [all_shift], weight_limit: 50_000, changeover: 15 },
+      Slot { id: "H2", zone: "high", free: [all_shift], weight_limit: 50_000, changeover: 15 },
+    ],
+    lots: [
+      Lot { id: "ducts", rating: 200, dwell: 90, weight: 9_000, due: 300 },
+      Lot { id: "vanes", rating: 200, dwell: 60, weight: 7_000, due: 360 },
+    ],
+  }
+}
+
+// Has each lot prefer the slot that an earlier plan gave it.
+fn stage(edit request: Request, plan: Plan) {
+  for edit lot in request.lots {
+    lot.preferred_slot = plan.placements.first_where(placed => placed.lot == lot.id)?.slot
+  }
+}
+
 fn print_plan(title: Str, plan: Plan) {
   Console.print(title)
   for placed in plan.placements {
@@ -67,4 +90,12 @@ fn main() {
   print_plan("With a sign-off", ovenslots.assign_above_rating(request, sign_offs))
 
   print_plan("With reloading and ready times", ovenslots.assign(evening_shift()))
+
+  var night = night_shift()
+  first_plan = ovenslots.assign(night)
+  print_plan("Before a rush lot", first_plan)
+  night.lots.push(Lot { id: "hinges", rating: 200, dwell: 45, weight: 2_000, due: 60 })
+  print_plan("With the rush lot, the others change slots", ovenslots.assign(night))
+  stage(edit night, first_plan)
+  print_plan("With preferred slots, they stay", ovenslots.assign(night))
 }

@@ -34,6 +34,17 @@ With reloading and ready times
   skins: H1, minutes 225 to 345
   clips: H1, minutes 0 to 100
   doors: not seated, not ready in time, had to be ready by minute 390
+Before a rush lot
+  ducts: H1, minutes 0 to 90
+  vanes: H2, minutes 0 to 60
+With the rush lot, the others change slots
+  hinges: H1, minutes 0 to 45
+  ducts: H2, minutes 0 to 90
+  vanes: H1, minutes 60 to 120
+With preferred slots, they stay
+  hinges: H1, minutes 0 to 45
+  ducts: H1, minutes 60 to 150
+  vanes: H2, minutes 0 to 60
 END
 
 # The build has to fail, with a message that has the given words.
