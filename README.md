@@ -79,6 +79,35 @@ when it's `ready` if it hasn't reached the ovens yet. In the example, write:
   lot a seat: 390 for the doors. For any other refusal it's none. It's worked out at the lot's turn, so
   hurrying the lot may take a seat from one whose turn comes later.
 
+## Keeping a lot at the slot where it's waiting
+Planning a shift again, say for a rush lot, can send the other lots to different slots. If a lot is already
+waiting at one, give that slot's id as its `preferred_slot`. In the first example, write:
+
+```stet
+    slots: [
+      Slot { id: "H1", zone: "high", free: [shift], weight_limit: 50_000 },
+      Slot { id: "H2", zone: "high", free: [shift], weight_limit: 50_000 },
+    ],
+    lots: [
+      Lot { id: "hinges", rating: 200, dwell: 45, weight: 2_000, due: 60 },
+      Lot { id: "ducts", rating: 200, dwell: 90, weight: 9_000, due: 150, preferred_slot: "H1" },
+      Lot { id: "vanes", rating: 200, dwell: 60, weight: 7_000, due: 180, preferred_slot: "H1" },
+    ],
+```
+
+    hinges: H1, 0 to 45
+    ducts: H1, 45 to 135
+    vanes: H2, 0 to 60
+
+- If a lot can go in its preferred slot at its turn, it goes there as early as it can, unless another slot
+  would make it less late. Seats that finish on time count as equally late. So the ducts wait for H1, and
+  the vanes, which would be late there, don't.
+- If it doesn't go there, it's seated or refused just as if it had named no slot.
+- A preference reserves nothing, so a lot whose turn comes earlier may take the place, as the hinges do.
+  Several lots may prefer one slot. A lot keeps to its preference even if that takes a later lot's only seat.
+- A preferred slot that isn't in the request fails the call with `unknown_slot`, which holds the id as it
+  was given. To take a slot out of use, keep it in the request with no free time.
+
 ## Curing above a rating
 `assign_above_rating` is the only way to seat a lot in a zone hotter than its rating. Each sign-off names
 a lot, the engineer's reference, and the hottest setpoint that they allow. In the example, write:
@@ -93,6 +122,9 @@ a seat within its rating if there is one, and otherwise the coolest that has roo
 time and to changeovers, and its `ready_by` counts the hotter seats too. A blank reference, which is one
 with no visible character, or a second sign-off for a lot fails the call. The package can't tell whether a
 reference is genuine.
+
+A preference never adds heat above a rating. A signed-off lot gets a preferred slot that's above its rating
+only if it has no cooler seat, however late.
 
 The function is marked as an opt-out, so `stet needs` reports a program that calls it. A program can ban
 it in its package.stet, by name as here, or with `nobody may use other opt-outs`:
@@ -110,6 +142,11 @@ These hold for both entry points and every request. rules.stet has their exact t
 - A signed-off lot stays within its rating if it has a seat there, however late, and otherwise takes the
   coolest that it can. A seat is a slot that's hot enough, and still has the lot's weight, and its dwell
   once it's ready, after the placements that are listed before it and their changeovers.
+- Of the seats that it may have, a lot takes one that's on time, or else the least late, whatever it
+  prefers. It may have those within its rating, or if there are none, the coolest that its sign-off allows.
+- A lot passes over such a seat in its preferred slot only to be less late. If it goes in that slot, it
+  starts as early as it can there.
+- A lot is refused only if the lots ahead of it left it no seat in any slot, whichever one it prefers.
 - No two lots share a slot over overlapping minutes, and any two in a reloaded slot are at least its
   changeover apart.
 - No lot starts before it's ready. Each placement lasts exactly the lot's dwell, in minutes when its slot
@@ -140,8 +177,10 @@ and they take Unicode's word for which characters are visible.
 
 ## What's only tested
 - The listing of lots that are due at the same minute, and which seat each lot gets among those that the
-  rules above allow, such as one that's on time. Tests compare these with a planner that tries every
-  minute, in small shops with generated origins and units.
+  rules above allow, such as the hottest. Tests compare these with a planner that tries every minute, in
+  small shops with generated origins and units.
+- That a lot's preference changes nothing in the plan unless the lot goes in that slot, and that a plan
+  stays the same if each lot prefers the slot that it was given.
 - That sign-offs change nothing if `assign` seats all of their lots.
 - That calling again seats a refused lot just as its refusal says: with no ready time or at its `ready_by`
   if it wasn't ready in time, and not a minute later.
@@ -150,5 +189,6 @@ and they take Unicode's word for which characters are visible.
 - That the override is marked: an importing program can ban it, by name or as an opt-out, a restricted
   folder needs a grant for it, and the planner behind it can't be imported.
 - That 50,000 lots can be planned in 2,000 slots. That takes about 1 second, or 1.5 with changeovers and
-  ready times. The time grows with lots times free windows, where each lot that waits to be ready adds a
-  window, and with zones times slots and lots. The test prints the time, and sets no limit on it.
+  ready times, whether or not lots prefer slots. The time grows with lots times free windows, where each
+  lot that waits to be ready adds a window, and with zones times slots and lots. The test prints the time,
+  and sets no limit on it.
