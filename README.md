@@ -104,7 +104,9 @@ waiting at one, give that slot's id as its `preferred_slot`. In the first exampl
   the vanes, which would be late there, don't.
 - If it doesn't go there, it's seated or refused just as if it had named no slot.
 - A preference reserves nothing, so a lot whose turn comes earlier may take the place, as the hinges do.
-  Several lots may prefer one slot. A lot keeps to its preference even if that takes a later lot's only seat.
+  Several lots may prefer one slot.
+- A lot keeps to its preference whatever that costs the lots after it. One of them may then be late, be
+  refused, or go above its rating under its sign-off.
 - A preferred slot that isn't in the request fails the call with `unknown_slot`, which holds the id as it
   was given. To take a slot out of use, keep it in the request with no free time.
 
@@ -123,8 +125,8 @@ time and to changeovers, and its `ready_by` counts the hotter seats too. A blank
 with no visible character, or a second sign-off for a lot fails the call. The package can't tell whether a
 reference is genuine.
 
-A preference never adds heat above a rating. A signed-off lot gets a preferred slot that's above its rating
-only if it has no cooler seat, however late.
+A lot's own preference never adds heat above its rating: it gets a preferred slot that's above its rating
+only if it has no cooler seat, however late. But another lot's preference may take its last cooler seat.
 
 The function is marked as an opt-out, so `stet needs` reports a program that calls it. A program can ban
 it in its package.stet, by name as here, or with `nobody may use other opt-outs`:
@@ -137,39 +139,50 @@ It's also `restricted`. Another package, or a restricted folder, can call it onl
 
 ## What's proved
 These hold for both entry points and every request. rules.stet has their exact terms.
+
+**A plan is safe to load.**
 - `assign` never puts a lot in a zone hotter than its rating. `assign_above_rating` does so only under a
   sign-off for that lot and that heat. Each such placement carries the reference, and no other has one.
-- A signed-off lot stays within its rating if it has a seat there, however late, and otherwise takes the
-  coolest that it can. A seat is a slot that's hot enough, and still has the lot's weight, and its dwell
-  once it's ready, after the placements that are listed before it and their changeovers.
-- Of the seats that it may have, a lot takes one that's on time, or else the least late, whatever it
-  prefers. It may have those within its rating, or if there are none, the coolest that its sign-off allows.
-- A lot passes over such a seat in its preferred slot only to be less late. If it goes in that slot, it
-  starts as early as it can there.
-- A lot is refused only if the lots ahead of it left it no seat in any slot, whichever one it prefers.
 - No two lots share a slot over overlapping minutes, and any two in a reloaded slot are at least its
   changeover apart.
 - No lot starts before it's ready. Each placement lasts exactly the lot's dwell, in minutes when its slot
-  is free, in a zone that's hot enough, and says whether it's late.
+  is free, in a zone that reaches any minimum that the lot gives. It says truly whether it's late.
 - No lot outweighs a reloaded slot's limit, and the lots in any other slot never outweigh it in total.
 - Every lot is listed exactly once, as placed or as refused, and nothing else is listed.
 - Placements are listed earliest due first, and so are refusals.
-- Each reason is true of the finished plan, so no lot is refused while that plan has room for it once it's
-  ready. If there are slots that suit a lot, `no_slot_long_enough` means that one of them really lacks the
-  time. Of the finished plan, `not_ready_in_time` says only that it has no such room.
-- No lot is refused for the sake of one that's due later: its reason is true even without those.
-- A refused lot is `not_ready_in_time` exactly when the lots ahead of it, by due time and then in the
-  request's order, left it a seat that it isn't ready for. Only that refusal has a `ready_by`, which is the
-  last minute when the lot could have started in any such seat.
-- A call fails exactly when an id is repeated or unknown, a lot has two sign-offs, or a reference is blank.
+
+**A lot gets the right seat.** A seat is a time when a lot is ready and a slot can take it for its whole
+dwell, by the rules above. A lot chooses among the seats that are left by the placements listed before it.
+- A signed-off lot stays within its rating if it has a seat there, however late, and otherwise takes one of
+  the coolest. The next two rules choose only among those seats.
+- A lot takes a seat that's on time, or else the least late, whatever it prefers.
+- A lot passes over a seat in its preferred slot only to be less late. If it goes in that slot, it starts as
+  early as it can there.
+
+**A refusal is true.** The lots ahead of a lot are those that are due earlier, or are due at the same minute
+and come earlier in the request.
+- A lot is refused only if the lots ahead of it left it no seat in any slot, whichever one it prefers. So
+  it's never refused for the sake of one that's due later.
+- The reason is `not_ready_in_time` exactly when they left it a seat but for its ready time. Only that
+  refusal has a `ready_by`, which is the last minute when the lot could have started. A later lot may
+  since have taken that time.
+- Any other reason is true both at the lot's turn and of the finished plan. If there are slots that suit a
+  lot, `no_slot_long_enough` means that one of them really lacks the time.
+
+**A call fails only for a fault in the request.**
+- It fails exactly when an id is repeated or unknown, a lot has two sign-offs, or a reference is blank.
   Its error is a fault that the request really has, and holds the id at fault.
-- A call always ends, and never panics, short of running out of memory.
+- It always ends, and never panics, short of running out of memory.
 
 The compiler also checks that every way to the planner goes through one of the two entry points.
 
-The proofs stop at one call's plan. They don't say that it's the best one: moving earlier lots might seat
-more, or keep a signed-off lot within its rating. They take the request's numbers and references as true,
-and they take Unicode's word for which characters are visible.
+The proofs have three limits:
+- They don't say that a plan is the best one. Moving earlier lots, or ignoring their preferences, might seat
+  more lots, make fewer late, or keep a signed-off lot within its rating.
+- They stop at one call's plan. Take the lots of earlier plans out of the slots' free time, **with their
+  changeovers,** and out of the weight limits of the slots that aren't reloaded.
+- They take the request's numbers and references as true, and Unicode's word for which characters are
+  visible.
 
 ## What's checked at run time
 - The limits on a dwell, a weight, a changeover and a window, where your code builds one and the compiler
