@@ -37,3 +37,44 @@ at 180. Unless a case says otherwise, both are free from 0 to 480 with a changeo
 The two open questions in NOTES.md are as it describes them. So are the settled rules that a late lot, a
 signed-off one or a short one may take a later lot's only seat. A reference of just U+1D159, U+13441 or
 U+16FE4 is accepted though it shows nothing, but nobody is likely to type one.
+
+## 2027-01-07, at commit ec8d0fe
+No bug was found. This review looked where the one above didn't, mostly at how callers use the package.
+
+### What was tried
+- **Older callers.** The demos from before reloading and from before preferences build and print the same,
+  and the 61 tests from before preferences pass. Requests that those versions saved as bytes still load.
+- **Ways around the rules.** Both bans on the override hold through an alias, a passed function and a second
+  package. A bad dwell, weight, changeover or window is stopped if it's edited in place or read from JSON.
+- **Known answers.** 8,000 shifts were built from a plan that packs six slots with about 29 lots, all on time.
+  Where the lots preferred their slots, that plan always came back. Without preferences, 6 to 9% of the lots
+  were refused, as the settled rule against moving lots allows.
+- **One change at a time,** in 5,000 busy shifts of 20 lots. Reordering zones and sign-offs, cutting up windows
+  and making lots ready at the shift's start changed nothing. A rush lot moved 4.3 others on average, or 2.5
+  if they preferred their slots.
+- **Other large shapes,** with 50,000 lots: one slot, 20,000 zones, one-minute windows, long ids, and every lot
+  signed off. None took over 5 seconds, except a year of daily windows in 2,000 slots with ready times. That
+  took 23 to 29, and 1 without ready times. README.md says that the time grows this way.
+
+### For the owner to decide
+The shop is the one above, with limits of 40,000 g. The five questions there are still open.
+
+6. **Should the override guard against being sent only the refused lots?** SPEC.md says that it "seats those
+   lots", which invites that. H1 is the only slot, and has no changeover. A and B each weigh 30,000 g, and B
+   is rated 150. `assign` puts A in H1 at 0 to 60, and refuses B. `assign_above_rating`, given the same slot,
+   B alone and a sign-off up to 180, puts B there at 0 to 60 too. Together the plans overlap and overload it.
+   README.md warns of this under the proofs' limits, but not in its section on the override.
+7. **Should `ready_by` say when it's for a seat above the rating?** K is free from 0 to 200. A is rated 150,
+   signed off up to 180, and ready at 450. It's told to be ready by 420. Hurried to 420, or even to 141, it's
+   cured at 180. Nothing says that 140 would have kept it within its rating.
+8. **Should a sign-off below the rating fail the call?** A has a sign-off up to 150, and is cured in H1 at 180
+   while K stands empty. The plan doesn't mention the sign-off. NOTES.md says so, but README.md calls `up_to`
+   the hottest setpoint that the engineer allows, and a mistyped rating would look just like this.
+9. **Should a slot that's out of use count toward a reason?** A weighs 50,000 g, and is too heavy for H1. Add a
+   slot with a limit of 60,000 g and no free time, which is how README.md takes one out of use, and the reason
+   becomes "no slot long enough". The planner may then look for more time in H1, which can't help.
+10. **Does a caller need to be able to say `must not panic`?** If its main file does, and it calls either entry
+    point, `stet release` refuses it: "`assign` may panic". Likewise, `stet add` of a package that imports this
+    one ends with NOT READY, and blames src/seating.stet, though the program then releases. No panic was seen,
+    and a caller's `claim never panics` is proved, so this may be a limit of the toolchain. A caller that says
+    `must only panic explicitly` releases.
