@@ -169,6 +169,10 @@ pub restricted fn assign_above_rating(request: Request, sign_offs: [SignOff]) ->
   claim succeeds == (rules.is_sound(request) and rules.are_traceable(sign_offs, request.lots))
   claim if fails error { rules.is_true_error(error, request, sign_offs) }
   claim if succeeds { rules.is_safe(request, sign_offs, result.placements) }
+  claim if succeeds {
+    rules.heeds_sign_offs(request.zones, sign_offs, result.placements)
+  }
+
   claim if succeeds { rules.overheats_only_at_need(request, result.placements) }
   claim if succeeds { rules.honors_preferences(request, result.placements) }
   claim if succeeds { rules.gives_true_reasons(request, sign_offs, result) }

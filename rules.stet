@@ -92,6 +92,17 @@ pub spec fn respects_rating(request: Request, sign_offs: [SignOff], placed: Plac
   }
 }
 
+// No lot is hotter than a sign-off for it names, whatever its rating.
+pub spec fn heeds_sign_offs(zones: [Zone], sign_offs: [SignOff], placements: [Placement]) -> Bool {
+  every placed in placements {
+    every signed in sign_offs {
+      every zone in zones {
+        if signed.lot == placed.lot and zone.id == placed.zone { zone.setpoint <= signed.up_to }
+      }
+    }
+  }
+}
+
 // A placement is for a lot of the request. It starts once the lot is ready, lasts exactly the
 // dwell, in a zone that's hot enough, and says whether it's late.
 pub spec fn cures_lot(request: Request, placed: Placement) -> Bool {
