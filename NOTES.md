@@ -28,15 +28,19 @@
    which seats it may have.
 9. My lot's own preference never gets it refused.
 10. If my program names no preferred slot, it builds as it did before there were any, and gets the same
-    plans. Question 2 has the exceptions.
+    plans. Question 2 has the exceptions, apart from a sign-off below its lot's rating, which fails the call.
+11. If my lot has a sign-off, it's never seated hotter than that sign-off names.
+12. My call fails exactly when its request or its sign-offs have a fault, and the error names one that they
+    really have.
 
 ## Other rules that a user would notice
 - A minimum temperature is optional. Without one, any zone up to the lot's rating will do, however cold.
 - `no_zone_cool_enough` is also the reason when some zones are too cold and the rest too hot.
 - A due time isn't a deadline, even if the lot is ready only after it. A late lot is seated and marked,
   and may take the only seat of a lot that could have been on time.
-- A sign-off covers only the lot that it names, up to the heat that it names. One whose `up_to` is below
-  the lot's rating changes nothing.
+- A sign-off covers only the lot that it names, up to the heat that it names.
+- A sign-off below the rating is reported only if the call has no other fault. Of several, the error names
+  the lot that's first in the request.
 - No seated lot is moved, whether to seat more lots or to keep a signed-off one within its rating.
 - A signed-off lot takes its turn by due time, so it may take the seat of one that needs no sign-off.
 - Lots that are due at the same minute are seated in the request's order.

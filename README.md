@@ -125,6 +125,10 @@ time and to changeovers, and its `ready_by` counts the hotter seats too. A blank
 with no visible character, or a second sign-off for a lot fails the call. The package can't tell whether a
 reference is genuine.
 
+A sign-off whose `up_to` is below its lot's rating fails the call with `sign_off_below_rating`, since one of
+the two numbers is a mistake. It does so even if the lot would have been refused, or seated cool enough. One
+that's exactly at the rating is accepted, and changes nothing.
+
 A lot's own preference never adds heat above its rating: it gets a preferred slot that's above its rating
 only if it has no cooler seat, however late. But another lot's preference may take its last cooler seat.
 
@@ -143,6 +147,7 @@ These hold for both entry points and every request. rules.stet has their exact t
 **A plan is safe to load.**
 - `assign` never puts a lot in a zone hotter than its rating. `assign_above_rating` does so only under a
   sign-off for that lot and that heat. Each such placement carries the reference, and no other has one.
+- No lot that has a sign-off is ever in a zone hotter than that sign-off names.
 - No two lots share a slot over overlapping minutes, and any two in a reloaded slot are at least its
   changeover apart.
 - No lot starts before it's ready. Each placement lasts exactly the lot's dwell, in minutes when its slot
@@ -170,8 +175,9 @@ and come earlier in the request.
   lot, `no_slot_long_enough` means that one of them really lacks the time.
 
 **A call fails only for a fault in the request.**
-- It fails exactly when an id is repeated or unknown, a lot has two sign-offs, or a reference is blank.
-  Its error is a fault that the request really has, and holds the id at fault.
+- It fails exactly when an id is repeated or unknown, a lot has two sign-offs, a reference is blank, or a
+  sign-off is below its lot's rating. Its error is a fault that the request really has, and holds the id at
+  fault.
 - It always ends, and never panics, short of running out of memory.
 
 The compiler also checks that every way to the planner goes through one of the two entry points.

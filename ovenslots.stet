@@ -60,8 +60,8 @@ pub data Lot {
 
 pub data Request { zones: List<Zone>, slots: List<Slot>, lots: List<Lot> }
 
-// An engineer's permission to cure one lot above its rating, at a setpoint of at most `up_to`.
-// Several may have the same reference.
+// An engineer's permission to cure one lot above its rating, at a setpoint of at most `up_to`,
+// which mustn't be below that rating. Several may have the same reference.
 pub data SignOff { lot: Text, reference: Text, up_to: Degrees }
 
 // The lot is in the slot from `start` up to `end`. A changeover is no part of that.
@@ -125,6 +125,7 @@ pub type RequestError =
   | duplicate_sign_off(Text)
   | unknown_lot(Text)
   | blank_reference(Text)
+  | sign_off_below_rating(Text)
 
 RequestError is Shown {
   fn text(self) -> Text {
@@ -137,6 +138,7 @@ RequestError is Shown {
       :duplicate_sign_off(id) => "lot {id} has two sign-offs"
       :unknown_lot(id) => "a sign-off is for lot {id}, which isn't in the request"
       :blank_reference(id) => "the sign-off for lot {id} has a blank reference"
+      :sign_off_below_rating(id) => "the sign-off for lot {id} is below its rating"
     }
   }
 }
@@ -166,7 +168,7 @@ pub restricted fn assign_above_rating(request: Request, sign_offs: [SignOff]) ->
     fails RequestError uses nothing {
   weakens "A signed-off lot may be put in a zone hotter than its rating, which can ruin its parts."
 
-  claim succeeds == (rules.is_sound(request) and rules.are_traceable(sign_offs, request.lots))
+  claim succeeds == (rules.is_sound(request) and rules.are_valid(sign_offs, request.lots))
   claim if fails error { rules.is_true_error(error, request, sign_offs) }
   claim if succeeds { rules.is_safe(request, sign_offs, result.placements) }
   claim if succeeds {

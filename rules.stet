@@ -47,6 +47,16 @@ pub spec fn are_traceable(sign_offs: [SignOff], lots: [Lot]) -> Bool {
   }
 }
 
+// The lot has a sign-off that allows less heat than its rating, so one of the two is a mistake.
+pub spec fn is_signed_below_rating(lot: Lot, sign_offs: [SignOff]) -> Bool {
+  any signed in sign_offs { signed.lot == lot.id and signed.up_to < lot.rating }
+}
+
+pub spec fn are_valid(sign_offs: [SignOff], lots: [Lot]) -> Bool {
+  are_traceable(sign_offs, lots)
+    and every lot in lots { not is_signed_below_rating(lot, sign_offs) }
+}
+
 pub spec fn is_repeated(ids: [Text], id: Text) -> Bool {
   any i in 0..ids.size { ids[i] == id and ids[..i].has(id) }
 }
@@ -65,6 +75,8 @@ pub spec fn is_true_error(error: RequestError, request: Request, sign_offs: [Sig
     :unknown_lot(id) => sign_offs.any(signed => signed.lot == id) and lots.all(lot => lot.id != id)
     :blank_reference(id) =>
       sign_offs.any(signed => signed.lot == id and not is_legible(signed.reference))
+    :sign_off_below_rating(id) =>
+      lots.any(lot => lot.id == id and is_signed_below_rating(lot, sign_offs))
   }
 }
 

@@ -35,7 +35,9 @@ spec fn are_left(rooms: [Room], request: Request, placements: [Placement]) -> Bo
 }
 
 spec fn is_sign_off_for(found: SignOff?, lot: Lot, sign_offs: [SignOff]) -> Bool {
-  (if found is some(signed) { signed.lot == lot.id and sign_offs.has(signed) })
+  (if found is some(signed) {
+    signed.lot == lot.id and lot.rating <= signed.up_to and sign_offs.has(signed)
+  })
     and every signed in sign_offs {
       if signed.lot == lot.id { found == signed }
     }
@@ -159,7 +161,7 @@ spec fn is_all_ahead_of(id: Text, lots: [Lot], plan: Plan) -> Bool {
 }
 
 pub fn seat_lots(request: Request, sign_offs: [SignOff]) -> Plan {
-  proved require rules.is_sound(request), rules.are_traceable(sign_offs, request.lots)
+  proved require rules.is_sound(request), rules.are_valid(sign_offs, request.lots)
   claim rules.is_safe(request, sign_offs, result.placements)
   claim rules.overheats_only_at_need(request, result.placements)
   claim rules.honors_preferences(request, result.placements)
@@ -243,7 +245,10 @@ pub fn seat_lots(request: Request, sign_offs: [SignOff]) -> Plan {
 
 fn by_lot(sign_offs: [SignOff]) -> Map<Text, SignOff> {
   proved require rules.are_distinct(sign_offs.map(each => each.lot))
-  claim every lot: Lot { is_sign_off_for(result.get(lot.id), lot, sign_offs) }
+  claim every lot: Lot {
+    rules.is_signed_below_rating(lot, sign_offs)
+      or is_sign_off_for(result.get(lot.id), lot, sign_offs)
+  }
 
   Map.of(sign_offs, each => (each.lot, each))
 }
@@ -282,7 +287,7 @@ fn empty_rooms(request: Request) -> List<Room> {
 
 // The hottest setpoint that the lot may go in.
 fn ceiling_of(lot: Lot, sign_off: SignOff?) -> Degrees {
-  if sign_off is some(signed) { max(lot.rating, signed.up_to) } else { lot.rating }
+  if sign_off is some(signed) { signed.up_to } else { lot.rating }
 }
 
 // Puts the lot in a gap as early as it can go, and takes what it uses up out of the room.

@@ -1,4 +1,5 @@
-// Rejects ids that don't each name exactly one thing, and sign-offs that can't be traced.
+// Rejects ids that don't each name exactly one thing, and sign-offs that can't be traced or that
+// contradict a rating.
 
 import unicode
 import ../ovenslots { Lot, Request, RequestError, SignOff }
@@ -27,7 +28,7 @@ pub fn check_request(request: Request) {
 }
 
 pub fn check_sign_offs(sign_offs: [SignOff], lots: [Lot]) {
-  claim succeeds == rules.are_traceable(sign_offs, lots)
+  claim succeeds == rules.are_valid(sign_offs, lots)
 
   signed_ids = sign_offs.map(sign_off => sign_off.lot)
   if first_repeat(signed_ids) is some(id) { fail RequestError.duplicate_sign_off(id) }
@@ -38,6 +39,14 @@ pub fn check_sign_offs(sign_offs: [SignOff], lots: [Lot]) {
     if not lot_ids.has(sign_off.lot) { fail RequestError.unknown_lot(sign_off.lot) }
     if not sign_off.reference.char_list().any(is_visible) {
       fail RequestError.blank_reference(sign_off.lot)
+    }
+  }
+
+  // If it's the rating that's wrong, going by it would ruin the parts.
+  allowed = Map.of(sign_offs, sign_off => (sign_off.lot, sign_off.up_to))
+  for lot in lots {
+    if allowed.get(lot.id) is some(up_to) and up_to < lot.rating {
+      fail RequestError.sign_off_below_rating(lot.id)
     }
   }
 }

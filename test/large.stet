@@ -53,8 +53,12 @@ fn insist(holds: Bool, rule: Str) {
 }
 
 fn plan_and_check(request: Request) -> Plan {
-  sign_offs =
-    List.filled_by(lot_count / 10, n => SignOff { lot: "l{n}", reference: "ENG-{n}", up_to: 500 })
+  sign_offs = request.lots[..lot_count / 10].map(each => SignOff {
+    lot: each.id,
+    reference: "ENG-{each.id}",
+    up_to: max(each.rating, 500),
+  })
+
   began = Clock.monotonic()
   plan = ovenslots.assign_above_rating(request, sign_offs)
   Console.print("seated {plan.placements.size} of {lot_count} lots in {Clock.monotonic() - began}")

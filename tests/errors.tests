@@ -12,8 +12,8 @@ fn sound_request() -> Request {
   }
 }
 
-fn signed(lot_id: Str, reference: Str = "ENG-7") -> SignOff {
-  SignOff { lot: lot_id, reference, up_to: 180 }
+fn signed(lot_id: Str, reference: Str = "ENG-7", up_to: Int = 220) -> SignOff {
+  SignOff { lot: lot_id, reference, up_to }
 }
 
 fn message_of_assign(request: Request) -> Text {
@@ -61,6 +61,8 @@ test "the override says what's wrong with a sign-off, and names its lot" {
     == "a sign-off is for lot skins, which isn't in the request"
   expect message_after_good_sign_off([signed("spars", " ")])
     == "the sign-off for lot spars has a blank reference"
+  expect message_after_good_sign_off([signed("spars", up_to: 199)])
+    == "the sign-off for lot spars is below its rating"
 }
 
 test "ids that differ only in case or spaces name different things" {

@@ -9,8 +9,9 @@ import ./builders { lot, slot, zone }
 
 const last_minute = 40
 
-// The numbers are small and few, so that ties, exact fits and full slots are common.
-fn random_shop(seed: u64) -> (Request, List<SignOff>) {
+// The numbers are small and few, so that ties, exact fits and full slots are common. A sign-off may
+// be below its lot's rating.
+fn careless_shop(seed: u64) -> (Request, List<SignOff>) {
   var rng = random.new(seed)
   var request = Request { zones: [], slots: [], lots: [] }, sign_offs = List<SignOff>()
   reloaded_thirds = rng.below(4)
@@ -45,6 +46,17 @@ fn random_shop(seed: u64) -> (Request, List<SignOff>) {
     if rng.below(3) < preferring_thirds { each.preferred_slot = rng.choice(request.slots)?.id }
   }
 
+  (request, sign_offs)
+}
+
+fn rating_of(id: Str, request: Request) -> Int {
+  request.lots.filter(each => each.id == id)[0].rating
+}
+
+// The same shop with its low sign-offs raised to their ratings, so that it can be planned.
+fn random_shop(seed: u64) -> (Request, List<SignOff>) {
+  var (request, sign_offs) = careless_shop(seed)
+  for edit each in sign_offs { each.up_to = max(each.up_to, rating_of(each.lot, request)) }
   (request, sign_offs)
 }
 
@@ -87,10 +99,7 @@ type Outcome = seated(Placement) | refused(Reason)
 fn try_slowly(plan: Plan, request: Request, part: Lot, sign_off: SignOff?) -> Outcome {
   hot_enough =
     request.zones.filter(each => each.setpoint >= (part.min_temperature else each.setpoint))
-  allowed = hot_enough.filter(
-    each => each.setpoint <= part.rating
-      or (sign_off is some(signed) and each.setpoint <= signed.up_to)
-  )
+  allowed = hot_enough.filter(each => each.setpoint <= (sign_off?.up_to else part.rating))
   suitable = request.slots.filter(place => allowed.any(each => each.id == place.zone))
   strong = suitable.filter(place => part.weight <= spare_grams(request, plan, place))
 
@@ -171,6 +180,17 @@ test "both entry points agree with the slow planner" (seed: u64) {
   (request, sign_offs) = random_shop(seed)
   expect assign(request) == plan_slowly(request, [])
   expect assign_above_rating(request, sign_offs) == plan_slowly(request, sign_offs)
+}
+
+test "a call fails just if a sign-off is below its lot's rating, and names such a lot" (seed: u64) {
+  (request, sign_offs) = careless_shop(seed)
+  too_low = sign_offs.filter(each => each.up_to < rating_of(each.lot, request))
+  plan = assign_above_rating(request, sign_offs) catch e {
+    expect e is :sign_off_below_rating(id) and too_low.any(each => each.lot == id)
+    return
+  }
+
+  expect too_low.is_empty() and plan == plan_slowly(request, sign_offs)
 }
 
 // This asks nothing of the slow planner, which could share a mistake with the real one.

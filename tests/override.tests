@@ -32,8 +32,9 @@ test "a sign-off covers no more heat than it names" {
   expect outcome([slot("f", "furnace")], lots, [signed("a", 180)]) == ["a: no slot long enough"]
 }
 
-test "a sign-off below the rating takes nothing away" {
-  expect outcome([slot("h", "hot")], [lot("a", rating: 180)], [signed("a", 50)]) == ["a in h 0..60"]
+test "a sign-off below the rating fails the call, with its lot's id" {
+  request = shop([slot("h", "hot")], [lot("a", rating: 180)])
+  expect assign_above_rating(request, [signed("a", 50)]) fails :sign_off_below_rating("a")
 }
 
 test "a signed-off lot stays within its rating if it can, even if that's late" {

@@ -43,6 +43,14 @@ test "a sign-off below the rating fails the call, even if its lot would be refus
   expect outcome(lots, [signed("A", 180)]) == ["A in K 0..60", "B: too heavy"]
 }
 
+test "another fault is reported first, and then the first lot whose sign-off is too low" {
+  lots = [part("A"), part("B")]
+  too_low = [signed("B", 150), signed("A", 150)]
+  expect outcome(lots, too_low) == ["the sign-off for lot A is below its rating"]
+  expect outcome(lots, too_low + [signed("C", 200)])
+    == ["a sign-off is for lot C, which isn't in the request"]
+}
+
 test "a sign-off is compared with the rating below zero, and at the ends of an Int" {
   frozen = [part("A", rating: -20)]
   expect outcome(frozen, [signed("A", -21)]) == ["the sign-off for lot A is below its rating"]
