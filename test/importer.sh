@@ -47,6 +47,22 @@ With preferred slots, they stay
   vanes: H2, minutes 0 to 60
 END
 
+# One call can't know of another, so wherever a caller learns of the override, they have to be told
+# what to send it and why.
+expect_warning() {
+  words=$(sed 's,^[ |/]*,,' | tr -s ' \n' ' ')
+  for phrase in 'whole shift again' 'in place of the old' 'double-book'; do
+    case $words in
+      *"$phrase"*) ;;
+      *) echo "$1 doesn't say: $phrase"; exit 1 ;;
+    esac
+  done
+}
+
+sed -n '/^## Curing above a rating/,/^## /p' "$package/README.md" | expect_warning 'README.md'
+stet doc shop/ovenslots.assign_above_rating | expect_warning "the override's description"
+expect_warning 'the demo' < src/main.stet
+
 # The build has to fail, with a message that has the given words.
 expect_refusal() {
   if stet build > log 2>&1; then

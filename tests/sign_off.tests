@@ -1,6 +1,8 @@
 // What a sign-off does to a call, in a shop with one cool slot and one hot one.
 
-import ovenslots { Degrees, Grams, Lot, Minute, Request, SignOff, assign_above_rating }
+import ovenslots {
+  Changeover, Degrees, Grams, Lot, Minute, Request, SignOff, assign, assign_above_rating,
+}
 import ./builders { lot, slot, timetable, zone }
 
 fn part(id: Str, rating: Degrees = 200, weight: Grams = 1000, due: Minute = 480) -> Lot {
@@ -58,4 +60,27 @@ test "a sign-off is compared with the rating below zero, and at the ends of an I
   expect outcome(frozen, [signed("A", 120)]) == ["A in K 0..60 under ENG-7"]
   expect outcome([part("A", rating: Int.max_value())], [signed("A", Int.min_value())])
     == ["the sign-off for lot A is below its rating"]
+}
+
+// Only H1 is there. It's too hot for B, and can't take the weight of both lots in one loading.
+fn hot_shop(changeover: Changeover?, b_due: Minute) -> Request {
+  Request {
+    zones: [zone("hot", 180)],
+    slots: [slot("H1", "hot", limit: 40_000, changeover: changeover)],
+    lots: [part("A", weight: 30_000, due: 100), part("B", 150, weight: 30_000, due: b_due)],
+  }
+}
+
+test "sending the whole shift again with a sign-off doesn't overload a slot" {
+  shift = hot_shop(none, b_due: 200)
+  expect timetable(assign(shift)) == ["A in H1 0..60", "B: no zone cool enough"]
+  expect timetable(assign_above_rating(shift, [signed("B", 180)]))
+    == ["A in H1 0..60", "B: too heavy"]
+}
+
+test "sending the whole shift again with a sign-off may move another lot" {
+  shift = hot_shop(10, b_due: 90)
+  expect timetable(assign(shift)) == ["A in H1 0..60", "B: no zone cool enough"]
+  expect timetable(assign_above_rating(shift, [signed("B", 180)]))
+    == ["B in H1 0..60 under ENG-7", "A in H1 70..130, late"]
 }
