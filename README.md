@@ -119,11 +119,16 @@ a lot, the engineer's reference, and the hottest setpoint that they allow. In th
   plan = ovenslots.assign_above_rating(request, [sign_off])
 ```
 
-The spars are then seated, and their placement's `sign_off` is `"ENG-2041"`. A signed-off lot still takes
-a seat within its rating if there is one, and otherwise the coolest that has room. It keeps to its ready
-time and to changeovers, and its `ready_by` counts the hotter seats too. A blank reference, which is one
-with no visible character, or a second sign-off for a lot fails the call. The package can't tell whether a
-reference is genuine.
+The spars are then seated, and their placement's `sign_off` is `"ENG-2041"`.
+
+**Send the whole shift again with the sign-offs, and use the new plan in place of the old one,** since other
+lots may move. Don't send only the lots that `assign` refused. One call can't know of another, so it would
+take the slots as empty, and could double-book one: two lots in it at once, or more weight than its limit.
+
+A signed-off lot still takes a seat within its rating if there is one, and otherwise the coolest that has
+room. It keeps to its ready time and to changeovers, and its `ready_by` counts the hotter seats too. A blank
+reference, which is one with no visible character, or a second sign-off for a lot fails the call. The
+package can't tell whether a reference is genuine.
 
 A sign-off whose `up_to` is below its lot's rating fails the call with `sign_off_below_rating`, since one of
 the two numbers is a mistake. It does so even if the lot would have been refused, or seated cool enough. One

@@ -164,6 +164,10 @@ pub fn assign(request: Request) -> Plan fails RequestError uses nothing {
 
 // Like `assign`, but a lot that has a sign-off, and finds no seat within its rating, goes in the
 // coolest hotter zone that has room and that the sign-off allows.
+//
+// Send the whole shift again with the sign-offs, and use the new plan in place of the old one,
+// since other lots may move. One call can't know of another, so sending only the refused lots can
+// double-book a slot: two lots in it at once, or more weight than its limit.
 pub restricted fn assign_above_rating(request: Request, sign_offs: [SignOff]) -> Plan
     fails RequestError uses nothing {
   weakens "A signed-off lot may be put in a zone hotter than its rating, which can ruin its parts."

@@ -85,9 +85,11 @@ fn main() {
   request = morning_shift()
   print_plan("Within ratings", ovenslots.assign(request))
 
-  // Only for lots that an engineer has signed off.
+  // An engineer has signed off the spars. Send the whole shift again, and use the new plan in place
+  // of the old one, since other lots may move. One call can't know of another, so sending only the
+  // refused lots can double-book a slot.
   sign_offs = [SignOff { lot: "spars", reference: "ENG-2041", up_to: 180 }]
-  print_plan("With a sign-off", ovenslots.assign_above_rating(request, sign_offs))
+  print_plan("Planned again with a sign-off", ovenslots.assign_above_rating(request, sign_offs))
 
   print_plan("With reloading and ready times", ovenslots.assign(evening_shift()))
 

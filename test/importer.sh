@@ -22,7 +22,7 @@ Within ratings
   gears: not seated, no zone hot enough
   molds: not seated, too heavy
   panels: not seated, no slot long enough
-With a sign-off
+Planned again with a sign-off
   brackets: H1, minutes 0 to 90
   fairings: L1, minutes 0 to 240, late
   spars: H1, minutes 180 to 330, above its rating under ENG-2041
