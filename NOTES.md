@@ -59,6 +59,8 @@
   out, would have seated it. That refusal alone gives the latest ready time that would have got it a seat.
   Any other reason is judged as if the lot were always ready.
 - For a signed-off lot, that latest ready time counts the seats above its rating that the sign-off allows.
+- A program that says `must not panic` can be released with either entry point, and a package that imports
+  this one can be added.
 - Ids are compared exactly, so `a` and `A` are different. A zone, a slot and a lot may share one.
 - If a lot's zones have no slots, the reason is `no_slot_long_enough`. If there are no zones at all, it's
   `no_zone_hot_enough`.

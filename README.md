@@ -183,7 +183,8 @@ and come earlier in the request.
 - It fails exactly when an id is repeated or unknown, a lot has two sign-offs, a reference is blank, or a
   sign-off is below its lot's rating. Its error is a fault that the request really has, and holds the id at
   fault.
-- It always ends, and never panics, short of running out of memory.
+- It always ends, and never panics, short of running out of memory. Your program may say `must not panic`,
+  and its release then proves that again for itself.
 
 The compiler also checks that every way to the planner goes through one of the two entry points.
 
@@ -212,6 +213,8 @@ The proofs have three limits:
 - The words of each reason and each error. Which error a request with several faults gets isn't promised.
 - That the override is marked: an importing program can ban it, by name or as an opt-out, a restricted
   folder needs a grant for it, and the planner behind it can't be imported.
+- That a program that says `must not panic` is released with either entry point, and that it can add a
+  package that imports this one.
 - That 50,000 lots can be planned in 2,000 slots. That takes about 1 second, or 1.5 with changeovers and
   ready times, whether or not lots prefer slots. The time grows with lots times free windows, where each
   lot that waits to be ready adds a window, and with zones times slots and lots. The test prints the time,

@@ -1,4 +1,7 @@
 // Seats lots one at a time, each in the best place that the earlier ones have left.
+//
+// Keep our ordinary functions out of each `proved require`, and out of the spec functions that it
+// calls. An importer may only assume that they return, and then can't rule out a panic here.
 
 import ../ovenslots {
   Degrees, Grams, Lot, Minute, Placement, Plan, Reason, Refusal, Request, SignOff, Slot, Window,
@@ -44,9 +47,14 @@ spec fn is_sign_off_for(found: SignOff?, lot: Lot, sign_offs: [SignOff]) -> Bool
 }
 
 spec fn fits(room: Room, gap: Int, lot: Lot, ceiling: Degrees) -> Bool {
-  accepts(room, lot, ceiling)
+  suits(room.setpoint, lot, ceiling) and has_space(room, gap, lot)
+}
+
+// The room can take the lot's weight, and the gap has its dwell left once it's ready.
+spec fn has_space(room: Room, gap: Int, lot: Lot) -> Bool {
+  lot.weight <= room.grams_left
     and 0 <= gap < room.gaps.size
-    and earliest_start(room.gaps[gap], lot) + lot.dwell <= room.gaps[gap].end
+    and max(room.gaps[gap].start, rules.ready_time(lot)) + lot.dwell <= room.gaps[gap].end
 }
 
 spec fn has_no_seat(rooms: [Room], lot: Lot, ceiling: Degrees) -> Bool {
@@ -161,7 +169,8 @@ spec fn is_all_ahead_of(id: Text, lots: [Lot], plan: Plan) -> Bool {
 }
 
 pub fn seat_lots(request: Request, sign_offs: [SignOff]) -> Plan {
-  proved require rules.is_sound(request), rules.are_valid(sign_offs, request.lots)
+  proved require rules.is_sound(request), rules.are_distinct(sign_offs.map(each => each.lot))
+  proved require every lot in request.lots { not rules.is_signed_below_rating(lot, sign_offs) }
   claim rules.is_safe(request, sign_offs, result.placements)
   claim rules.overheats_only_at_need(request, result.placements)
   claim rules.honors_preferences(request, result.placements)
@@ -292,7 +301,7 @@ fn ceiling_of(lot: Lot, sign_off: SignOff?) -> Degrees {
 
 // Puts the lot in a gap as early as it can go, and takes what it uses up out of the room.
 fn Room.book(edit self, gap: Size, slot: Slot, lot: Lot, sign_off: SignOff?) -> Placement {
-  proved require fits(self, gap, lot, ceiling_of(lot, sign_off)), free_time.are_apart(@gaps)
+  proved require has_space(self, gap, lot), free_time.are_apart(@gaps)
   claim is_in_gap(result, (old @gaps)[gap], slot, lot)
   claim result.sign_off == if old @setpoint > lot.rating { sign_off?.reference } else { none }
   claim @grams_left == old @grams_left - if slot.changeover is none { lot.weight } else { 0 }
@@ -337,7 +346,7 @@ fn choose_seat(rooms: [Room], lot: Lot, ceiling: Degrees, preferred: Size?) -> S
 
 // The parts of a seat's rank that come ahead of a preference.
 fn cost_of(seat: Seat, rooms: [Room], lot: Lot) -> (Degrees, Minute) {
-  proved require seat.room < rooms.size, fits(rooms[seat.room], seat.gap, lot, Int.max_value())
+  proved require seat.room < rooms.size, has_space(rooms[seat.room], seat.gap, lot)
 
   room = rooms[seat.room]
   rank = rank_of(room, earliest_start(room.gaps[seat.gap], lot) + lot.dwell, lot)
