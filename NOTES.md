@@ -1,14 +1,7 @@
 # Notes
 
 ## Open questions about the spec
-1. **May a preference take a signed-off lot above its rating?** Read one way, a lot "can go" in any slot
-   that its sign-off allows, which would break rule 7. Rule 7 is kept: the lot gets its preferred slot only
-   if that's within its rating, or is as cool as any seat that's left. So its cart may have to be moved.
-2. **Must a caller that lists every error or every field still build?** A caller that names no preferred
-   slot is to build as before, and an unknown one is to get a new error. Stet can't give both to a `match`
-   that names every `RequestError` and has no `else`, which needs one more arm. Likewise, a pattern that
-   names every field of a `Lot` needs a `..`. A second type of failure would instead break each caller that
-   says `fails RequestError`.
+None.
 
 ## Rules that must always hold
 1. My lot never goes in a zone hotter than its rating, unless I call the marked entry point with a
@@ -26,9 +19,11 @@
    the rating once it's ready, however late. It then gets no more heat than the coolest seat that's left.
 8. My lot passes over a seat that it may have in its preferred slot only to be less late. Rules 1 to 7 say
    which seats it may have.
-9. My lot's own preference never gets it refused.
+9. My lot's own preference never gets it refused, and never takes it above its rating. If it has to go above
+   that anyway, its preference never takes it hotter than the coolest seat that's left to it.
 10. If my program names no preferred slot, it builds as it did before there were any, and gets the same
-    plans. Question 2 has the exceptions, apart from a sign-off below its lot's rating, which fails the call.
+    plans. There are two exceptions. A sign-off below its lot's rating fails the call. And if I name every
+    error in a `match`, or every field of a `Lot` in a pattern, I may have to add a new one.
 11. If my lot has a sign-off, it's never seated hotter than that sign-off names.
 12. My call fails exactly when its request or its sign-offs have a fault, and the error names one that they
     really have.
@@ -49,7 +44,9 @@
   the first listed. A reloaded slot always has its whole limit left.
 - A lot that doesn't go in its preferred slot is seated or refused just as if it had named none.
 - A preference reserves nothing, and doesn't change a lot's turn. Several lots may prefer one slot.
-- A lot keeps to its preference even if that takes the only seat of a lot whose turn comes later.
+- A lot keeps to its preference whatever that costs the lots whose turns come later. They may be late, be
+  refused, or go above their ratings under their sign-offs.
+- A preference may take a lot that has no minimum to any zone, however cold.
 - A preferred slot that isn't in the request fails the call, even if its id is empty or the lot would have
   been refused. One that has no free time, or doesn't suit the lot, is no error.
 - Changeover minutes needn't be free ones, and none are needed before a slot's first lot or after its
@@ -59,9 +56,9 @@
   out, would have seated it. That refusal alone gives the latest ready time that would have got it a seat.
   Any other reason is judged as if the lot were always ready.
 - For a signed-off lot, that latest ready time counts the seats above its rating that the sign-off allows.
-- A program that says `must not panic` can be released with either entry point, and a package that imports
-  this one can be added.
 - Ids are compared exactly, so `a` and `A` are different. A zone, a slot and a lot may share one.
+- A slot with no free time still counts toward a reason. If it suits a lot and could take its weight, the
+  reason is `no_slot_long_enough`, even if the lot is too heavy for every other slot.
 - If a lot's zones have no slots, the reason is `no_slot_long_enough`. If there are no zones at all, it's
   `no_zone_hot_enough`.
 - Each call stands alone, so the caller takes earlier plans out of the slots' free time, changeovers

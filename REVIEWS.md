@@ -1,4 +1,6 @@
 # Reviews
+The owner has settled every question below. Numbers 6, 8 and 10 were mended, and the rest stay as built.
+NOTES.md and README.md have today's rules.
 
 ## 2027-01-07, at commit 8a69da7
 No bug was found in the planner. One promise in README.md was false, which is the first question below.

@@ -112,3 +112,10 @@ test "the largest and smallest numbers are planned exactly" {
   expect summary(plan)
     == ["a in s {least}..-1", "b in s -1..{most - 1}", "c: no slot long enough", "d: too heavy"]
 }
+
+test "a slot with no free time still counts toward a reason" {
+  heavy = [lot("a", weight: 1500)]
+  expect outcome([slot("s", "hot")], heavy) == ["a: too heavy"]
+  expect outcome([slot("s", "hot"), slot("idle", "hot", [], 2000)], heavy)
+    == ["a: no slot long enough"]
+}
