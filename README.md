@@ -210,7 +210,8 @@ The proofs have three limits:
 - That calling again seats a refused lot just as its refusal says: with no ready time or at its `ready_by`
   if it wasn't ready in time, and not a minute later.
 - Whether a lot gets `too_heavy` or `no_slot_long_enough` if both are true.
-- The words of each reason and each error. Which error a request with several faults gets isn't promised.
+- The words of each reason and each error. Which error a request with several faults gets isn't promised,
+  except that a sign-off below the rating is reported last.
 - That the override is marked: an importing program can ban it, by name or as an opt-out, a restricted
   folder needs a grant for it, and the planner behind it can't be imported.
 - That a program that says `must not panic` is released with either entry point, and that it can add a
