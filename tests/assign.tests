@@ -1,11 +1,7 @@
-import ovenslots { Lot, Placement, Request, Slot, assign }
-import ./builders { lot, slot, summary, zone }
+// How lots are seated and refused, by temperature, time and weight.
 
-fn shop(slots: [Slot], lots: [Lot]) -> Request {
-  Request { zones: [zone("warm", 120), zone("hot", 180)], slots, lots }
-}
-
-fn outcome(slots: [Slot], lots: [Lot]) -> List<Text> { summary(assign(shop(slots, lots))) }
+import ovenslots { Placement, assign }
+import ./builders { lot, outcome, shop, slot, zone }
 
 test "a placement names its lot, slot and zone, and lasts the dwell" {
   plan = assign(shop([slot("s", "hot", [(30, 480)])], [lot("a", dwell: 45)]))
@@ -78,8 +74,7 @@ test "weight is the reason only if no suitable slot can take it" {
 }
 
 test "a shop with no zones or no slots refuses every lot" {
-  expect summary(assign(Request { zones: [], slots: [], lots: [lot("a")] }))
-    == ["a: no zone hot enough"]
+  expect outcome([], [lot("a")], zones: []) == ["a: no zone hot enough"]
   expect outcome([], [lot("a")]) == ["a: no slot long enough"]
 }
 
@@ -94,11 +89,11 @@ test "a lot takes the hottest zone that it can, unless that makes it later than 
   slots = [slot("w", "warm"), slot("h", "hot", [(100, 480)])]
   expect outcome(slots, [lot("a", due: 160)]) == ["a in h 100..160"]
   expect outcome(slots, [lot("a", due: 159)]) == ["a in w 0..60"]
-  expect outcome(slots, [lot("a", due: 0)]) == ["a in w 0..60"]
+  expect outcome(slots, [lot("a", due: 0)]) == ["a in w 0..60, late"]
 }
 
 test "within a zone it takes the earliest finish, the tightest weight, and then the first slot" {
-  slots = [slot("big", "hot", limit: 5000), slot("one", "hot"), slot("two", "hot")]
+  slots = [slot("big", "hot", limit: 50_000), slot("one", "hot"), slot("two", "hot")]
   expect outcome(slots, [lot("a"), lot("b"), lot("c")])
     == ["a in one 0..60", "b in two 0..60", "c in big 0..60"]
 }
@@ -108,14 +103,17 @@ test "the largest and smallest numbers are planned exactly" {
   slots = [slot("s", "z", [(least, most)], limit: most)]
   lots = ["a", "b", "c"].map(id => lot(id, rating: least, dwell: most, weight: 1, due: least))
   heavy = lot("d", dwell: 1, weight: most, due: most)
-  plan = assign(Request { zones: [zone("z", least)], slots, lots: lots + [heavy] })
-  expect summary(plan)
-    == ["a in s {least}..-1", "b in s -1..{most - 1}", "c: no slot long enough", "d: too heavy"]
+  expect outcome(slots, lots + [heavy], zones: [zone("z", least)]) == [
+    "a in s {least}..-1, late",
+    "b in s -1..{most - 1}, late",
+    "c: no slot long enough",
+    "d: too heavy",
+  ]
 }
 
 test "a slot with no free time still counts toward a reason" {
-  heavy = [lot("a", weight: 1500)]
+  heavy = [lot("a", weight: 50_000)]
   expect outcome([slot("s", "hot")], heavy) == ["a: too heavy"]
-  expect outcome([slot("s", "hot"), slot("idle", "hot", [], 2000)], heavy)
+  expect outcome([slot("s", "hot"), slot("idle", "hot", [], 60_000)], heavy)
     == ["a: no slot long enough"]
 }

@@ -1,19 +1,11 @@
 // What a caller is told about a request that can't be planned.
 
 import ovenslots { Request, SignOff, assign, assign_above_rating }
-import ./builders { lot, slot, zone }
+import ./builders { lot, shop, signed, slot, zone }
 
 // The tests add each fault after these, so that blaming the first item would be wrong.
 fn sound_request() -> Request {
-  Request {
-    zones: [zone("warm", 120), zone("hot", 180)],
-    slots: [slot("W1", "warm"), slot("H1", "hot")],
-    lots: [lot("ribs"), lot("spars")],
-  }
-}
-
-fn signed(lot_id: Str, reference: Str = "ENG-7", up_to: Int = 220) -> SignOff {
-  SignOff { lot: lot_id, reference, up_to }
+  shop([slot("W1", "warm"), slot("H1", "hot")], [lot("ribs"), lot("spars")])
 }
 
 fn message_of_assign(request: Request) -> Text {
@@ -50,18 +42,18 @@ test "both entry points say what's wrong with a request, and name the id at faul
 }
 
 fn message_after_good_sign_off(others: [SignOff]) -> Text {
-  message_of_override(sound_request(), [signed("ribs")] + others)
+  message_of_override(sound_request(), [signed("ribs", 220)] + others)
 }
 
 test "the override says what's wrong with a sign-off, and names its lot" {
-  expect message_after_good_sign_off([signed("spars")]) == "accepted"
-  expect message_after_good_sign_off([signed("spars"), signed("spars", "ENG-9")])
+  expect message_after_good_sign_off([signed("spars", 220)]) == "accepted"
+  expect message_after_good_sign_off([signed("spars", 220), signed("spars", 220, "ENG-9")])
     == "lot spars has two sign-offs"
-  expect message_after_good_sign_off([signed("skins")])
+  expect message_after_good_sign_off([signed("skins", 220)])
     == "a sign-off is for lot skins, which isn't in the request"
-  expect message_after_good_sign_off([signed("spars", " ")])
+  expect message_after_good_sign_off([signed("spars", 220, " ")])
     == "the sign-off for lot spars has a blank reference"
-  expect message_after_good_sign_off([signed("spars", up_to: 199)])
+  expect message_after_good_sign_off([signed("spars", 199)])
     == "the sign-off for lot spars is below its rating"
 }
 
@@ -72,5 +64,6 @@ test "ids that differ only in case or spaces name different things" {
     lots: [lot("a"), lot("A"), lot("a ")],
   }
 
-  expect message_of_override(request, [signed("a"), signed("A"), signed("a ")]) == "accepted"
+  expect message_of_override(request, [signed("a", 220), signed("A", 220), signed("a ", 220)])
+    == "accepted"
 }
