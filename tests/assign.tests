@@ -19,10 +19,6 @@ test "a placement names its lot, slot and zone, and lasts the dwell" {
   expect plan.refusals.is_empty()
 }
 
-test "a request with ambiguous ids gets no plan" {
-  expect assign(shop([slot("s", "hot")], [lot("a"), lot("a")])) fails :duplicate_lot("a")
-}
-
 test "a zone may be exactly at the rating or the minimum, and not a degree past" {
   slots = [slot("s", "hot")]
   expect outcome(slots, [lot("a", rating: 180, needs: 180)]) == ["a in s 0..60"]

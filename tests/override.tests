@@ -1,5 +1,7 @@
-import ovenslots { Zone, assign_above_rating }
-import ./builders { lot, outcome, shop, signed, slot, warm_and_hot, zone }
+// What a sign-off lets a lot do. errors.tests has the sign-offs that fail the call.
+
+import ovenslots { Changeover, Minute, SignOff, Zone }
+import ./builders { lot, outcome, signed, slot, two_ovens, warm_and_hot, zone }
 
 const with_furnace: List<Zone> = warm_and_hot + [zone("furnace", 900)]
 
@@ -22,9 +24,8 @@ test "a sign-off covers no more heat than it names" {
     == ["a: no slot long enough"]
 }
 
-test "a sign-off below the rating fails the call, with its lot's id" {
-  request = shop([slot("h", "hot")], [lot("a", rating: 180)])
-  expect assign_above_rating(request, [signed("a", 50)]) fails :sign_off_below_rating("a")
+test "a sign-off at the rating is accepted, and changes nothing" {
+  expect outcome(two_ovens(), [lot("A")], [signed("A", each(200, 201))]) == ["A in H1 0..60"]
 }
 
 test "a signed-off lot stays within its rating if it can, even if that's late" {
@@ -60,40 +61,25 @@ test "a sign-off waives nothing but the rating" {
     == ["a: too heavy", "b: no slot long enough", "c: no zone hot enough"]
 }
 
-test "a blank reference is no sign-off" {
-  blank = signed("a", 180, each("", " \t\n", "\u{a0}"))
-  expect assign_above_rating(shop([], [lot("a")]), [blank]) fails :blank_reference("a")
-}
-
-test "a reference that shows nothing is blank too" {
-  // An empty C string, an empty field in direction marks, a soft hyphen and a Hangul filler.
-  unseen = signed("a", 180, each("\u{0}", "\u{202a}\u{202c}", " \u{ad} ", "\u{3164}"))
-  request = shop([slot("h", "hot")], [lot("a", rating: 150)])
-  expect assign_above_rating(request, [unseen]) fails :blank_reference("a")
-}
-
-test "no kind of whitespace makes a reference" {
-  request = shop([], [lot("a")])
-  for code in 0..0x1_0000 {
-    char = Char.of(u32(code)) else continue
-    if not "{char}".is_blank() { continue }
-    blank = signed("a", 180, "{char}")
-    expect assign_above_rating(request, [blank]) fails :blank_reference("a")
-  }
-}
-
 test "one visible character in any script makes a reference, which is carried as it was given" {
   reference = each("7", "#", "承認", "\u{200f}אב\u{200e}", " ENG-7\u{0}")
   expect outcome([slot("h", "hot")], [lot("a", rating: 150)], [signed("a", 180, reference)])
     == ["a in h 0..60 under {reference}"]
 }
 
-test "a sign-off has to be the only one for a lot of a sound request" {
-  request = shop([], [lot("a")])
-  expect assign_above_rating(request, [signed("b", 180)]) fails :unknown_lot("b")
-  expect assign_above_rating(request, [
-    signed("a", 180),
-    signed("a", 900),
-  ]) fails :duplicate_sign_off("a")
-  expect assign_above_rating(shop([], [lot("a"), lot("a")]), []) fails :duplicate_lot("a")
+// Only H1 is there. It's too hot for B, and can't take the weight of both lots in one loading.
+fn outcome_in_hot_shop(changeover: Changeover?, b_due: Minute, sign_offs: [SignOff]) -> List<Text> {
+  lots = [lot("A", weight: 30_000, due: 100), lot("B", rating: 150, weight: 30_000, due: b_due)]
+  outcome([slot("H1", "hot", changeover: changeover)], lots, sign_offs, [zone("hot", 180)])
+}
+
+test "sending the whole shift again with a sign-off doesn't overload a slot" {
+  expect outcome_in_hot_shop(none, 200, []) == ["A in H1 0..60", "B: no zone cool enough"]
+  expect outcome_in_hot_shop(none, 200, [signed("B", 180)]) == ["A in H1 0..60", "B: too heavy"]
+}
+
+test "sending the whole shift again with a sign-off may move another lot" {
+  expect outcome_in_hot_shop(10, 90, []) == ["A in H1 0..60", "B: no zone cool enough"]
+  expect outcome_in_hot_shop(10, 90, [signed("B", 180)])
+    == ["B in H1 0..60 under ENG-7", "A in H1 70..130, late"]
 }

@@ -1,7 +1,7 @@
 // Lots that prefer the slot where they're waiting.
 
-import ovenslots { Minute, Slot, assign, assign_above_rating }
-import ./builders { lot, outcome, shop, signed, slot, two_ovens }
+import ovenslots { Minute, Slot }
+import ./builders { lot, outcome, signed, slot, two_ovens }
 
 // K is at 120, and H1 and H2 are at 180.
 fn three_ovens(
@@ -83,10 +83,7 @@ test "a refusal is about all the slots, and not just the preferred one" {
     == ["A: not ready in time, needed by 420", "B: too heavy"]
 }
 
-test "a preferred slot has to be in the request, but needn't have free time" {
-  request = shop(three_ovens(), [lot("A", prefers: "k")])
-  expect assign(request) fails :unknown_slot("k")
-  expect assign_above_rating(request, []) fails :unknown_slot("k")
+test "a lot whose preferred slot has no free time goes elsewhere" {
   expect outcome(three_ovens(k_free: []), [lot("A", prefers: "K")]) == ["A in H1 0..60"]
 }
 
