@@ -1,7 +1,7 @@
 // How lots are seated and refused, by temperature, time and weight.
 
 import ovenslots { Placement, assign }
-import ./builders { lot, outcome, shop, slot, zone }
+import ./builders { lot, outcome, shop, slot, two_ovens, zone }
 
 test "a placement names its lot, slot and zone, and lasts the dwell" {
   plan = assign(shop([slot("s", "hot", [(30, 480)])], [lot("a", dwell: 45)]))
@@ -45,6 +45,13 @@ test "a lot stays across windows that touch, but not across a busy minute" {
   expect outcome([slot("s", "hot", [(61, 120), (0, 60)])], lots) == ["a: no slot long enough"]
 }
 
+test "an empty window neither breaks a stretch of free time nor bridges a busy minute" {
+  expect outcome(two_ovens([], [(0, 30), (30, 30), (30, 60)]), [lot("A")]) == ["A in H1 0..60"]
+  expect outcome(two_ovens([], [(0, 30), (31, 31), (31, 90)]), [lot("A")])
+    == ["A: no slot long enough"]
+  expect outcome(two_ovens([], [(0, 30), (31, 31), (31, 91)]), [lot("A")]) == ["A in H1 31..91"]
+}
+
 test "a window that's listed twice is booked once" {
   expect outcome([slot("s", "hot", [(0, 60), (0, 60)])], [lot("a"), lot("b")])
     == ["a in s 0..60", "b: no slot long enough"]
@@ -62,6 +69,12 @@ test "the weight limit is on all of a slot's lots, even in different windows" {
   expect outcome(slots, lots) == ["a in s 0..60", "c in s 100..160", "b: too heavy"]
 }
 
+test "a slot with a limit of zero takes only the lots that weigh nothing" {
+  slots = [slot("K", "warm", [], limit: 0, changeover: 10), slot("H1", "hot", limit: 0)]
+  expect outcome(slots, [lot("A", weight: 0), lot("B", weight: 1), lot("C", weight: 0)])
+    == ["A in H1 0..60", "C in H1 60..120", "B: too heavy"]
+}
+
 test "weight is the reason only if no suitable slot can take it" {
   light = slot("light", "hot", limit: 10)
   expect outcome([light], [lot("a", dwell: 999)]) == ["a: too heavy"]
@@ -74,11 +87,18 @@ test "a shop with no zones or no slots refuses every lot" {
   expect outcome([], [lot("a")]) == ["a: no slot long enough"]
 }
 
+test "a request with no lots gets an empty plan" { expect outcome(two_ovens(), []).is_empty() }
+
 test "a lot that can't finish on time is seated, and marked late" {
   lots = [lot("overdue", due: -10), lot("just", due: 120), lot("late", due: 179)]
   plan = assign(shop([slot("s", "hot")], lots))
   expect plan.placements.map(each => (each.end, each.is_late))
     == [(60, true), (120, false), (180, true)]
+}
+
+test "a late lot may take the only seat of one that would have been on time" {
+  expect outcome(two_ovens(k_free: [], h1_free: [(0, 60)]), [lot("A", due: 30), lot("B", due: 60)])
+    == ["A in H1 0..60, late", "B: no slot long enough"]
 }
 
 test "a lot takes the hottest zone that it can, unless that makes it later than due" {

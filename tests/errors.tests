@@ -97,6 +97,11 @@ test "the override says what's wrong with a sign-off, and names its lot" {
   )
 }
 
+test "a sign-off fails the call if there are no lots at all" {
+  expect outcome(two_ovens(), [], [signed("A", 200)])
+    == ["a sign-off is for lot A, which isn't in the request"]
+}
+
 test "a blank reference is no sign-off" {
   blank = signed("a", 180, each("", " \t\n", "\u{a0}"))
   expect assign_above_rating(shop([], [lot("a")]), [blank]) fails :blank_reference("a")
@@ -150,4 +155,11 @@ test "another fault is reported first, and then the first lot whose sign-off is 
   expect outcome(two_ovens(), lots, too_low + [signed("C", 200)])
     == ["a sign-off is for lot C, which isn't in the request"]
   expect outcome(two_ovens(), lots, too_low + [signed("A", 900)]) == ["lot A has two sign-offs"]
+}
+
+test "a blank reference or an unknown slot is reported ahead of a sign-off that's too low" {
+  expect outcome(two_ovens(), [lot("A")], [signed("A", 150, " ")])
+    == ["the sign-off for lot A has a blank reference"]
+  expect outcome(two_ovens(), [lot("A", weight: 50_000, prefers: "X")], [signed("A", 150)])
+    == ["a lot prefers slot X, which isn't in the request"]
 }

@@ -24,6 +24,14 @@ test "a sign-off covers no more heat than it names" {
     == ["a: no slot long enough"]
 }
 
+test "a lot whose minimum is above its rating needs a zone between that and its sign-off" {
+  lots = [lot("A", rating: 150, needs: 175)]
+  expect outcome(two_ovens(), lots, [signed("A", 179)]) == ["A: no zone cool enough"]
+  expect outcome(two_ovens(), lots, [signed("A", 180)]) == ["A in H1 0..60 under ENG-7"]
+  expect outcome(two_ovens(), [lot("A", rating: 150, needs: 181)], [signed("A", 900)])
+    == ["A: no zone hot enough"]
+}
+
 test "a sign-off at the rating is accepted, and changes nothing" {
   expect outcome(two_ovens(), [lot("A")], [signed("A", each(200, 201))]) == ["A in H1 0..60"]
 }

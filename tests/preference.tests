@@ -77,6 +77,22 @@ test "a preference may take the only seat of a lot whose turn comes later" {
     == ["A in K 0..60", "B: no slot long enough"]
 }
 
+test "a preference may make a lot whose turn comes later late" {
+  delicate = lot("B", rating: 150, due: 100)
+  expect outcome(two_ovens(), [lot("A", due: 60), delicate]) == ["A in H1 0..60", "B in K 0..60"]
+  expect outcome(two_ovens(), [lot("A", due: 60, prefers: "K"), delicate])
+    == ["A in K 0..60", "B in K 70..130, late"]
+}
+
+test "a preference may send a lot whose turn comes later above its rating, under its sign-off" {
+  slots = two_ovens(k_free: [(0, 60)])
+  delicate = lot("B", rating: 150, due: 200)
+  expect outcome(slots, [lot("A", due: 100), delicate], [signed("B", 180)])
+    == ["A in H1 0..60", "B in K 0..60"]
+  expect outcome(slots, [lot("A", due: 100, prefers: "K"), delicate], [signed("B", 180)])
+    == ["A in K 0..60", "B in H1 0..60 under ENG-7"]
+}
+
 test "a refusal is about all the slots, and not just the preferred one" {
   lots = [lot("A", ready: 421, prefers: "K"), lot("B", weight: 40_001, prefers: "K")]
   expect outcome(three_ovens(k_free: [(0, 200)]), lots)
