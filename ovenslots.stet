@@ -148,7 +148,7 @@ claim never uses seating.seat_lots except [assign, assign_above_rating]
 
 // Seats the lots, earliest due first, and never in a zone that's hotter than a lot's rating.
 pub fn assign(request: Request) -> Plan fails RequestError uses nothing {
-  claim succeeds == rules.is_sound(request)
+  claim succeeds == rules.is_valid_request(request)
   claim if fails error { rules.is_true_error(error, request, []) }
   claim if succeeds { rules.is_safe(request, [], result.placements) }
   claim if succeeds { rules.honors_preferences(request, result.placements) }
@@ -172,7 +172,8 @@ pub restricted fn assign_above_rating(request: Request, sign_offs: [SignOff]) ->
     fails RequestError uses nothing {
   weakens "A signed-off lot may be put in a zone hotter than its rating, which can ruin its parts."
 
-  claim succeeds == (rules.is_sound(request) and rules.are_valid(sign_offs, request.lots))
+  claim succeeds
+    == (rules.is_valid_request(request) and rules.are_valid_sign_offs(sign_offs, request.lots))
   claim if fails error { rules.is_true_error(error, request, sign_offs) }
   claim if succeeds { rules.is_safe(request, sign_offs, result.placements) }
   claim if succeeds {

@@ -14,8 +14,8 @@ pub spec fn are_distinct(ids: [Text]) -> Bool {
   }
 }
 
-// Each id names exactly one thing.
-pub spec fn is_sound(request: Request) -> Bool {
+// No id is repeated, and each slot's zone and each preferred slot is in the request.
+pub spec fn is_valid_request(request: Request) -> Bool {
   are_distinct(request.zones.map(zone => zone.id))
     and are_distinct(request.slots.map(slot => slot.id))
     and are_distinct(request.lots.map(lot => lot.id))
@@ -40,20 +40,17 @@ pub spec fn is_legible(reference: Str) -> Bool {
   }
 }
 
-// Each sign-off has a reference, and a lot to itself.
-pub spec fn are_traceable(sign_offs: [SignOff], lots: [Lot]) -> Bool {
-  are_distinct(sign_offs.map(sign_off => sign_off.lot)) and every sign_off in sign_offs {
-    is_legible(sign_off.reference) and any lot in lots { lot.id == sign_off.lot }
-  }
-}
-
 // The lot has a sign-off that allows less heat than its rating, so one of the two is a mistake.
 pub spec fn is_signed_below_rating(lot: Lot, sign_offs: [SignOff]) -> Bool {
   any signed in sign_offs { signed.lot == lot.id and signed.up_to < lot.rating }
 }
 
-pub spec fn are_valid(sign_offs: [SignOff], lots: [Lot]) -> Bool {
-  are_traceable(sign_offs, lots)
+// Each sign-off has a reference and one of the lots to itself, and isn't below that lot's rating.
+pub spec fn are_valid_sign_offs(sign_offs: [SignOff], lots: [Lot]) -> Bool {
+  are_distinct(sign_offs.map(signed => signed.lot))
+    and (every signed in sign_offs {
+      is_legible(signed.reference) and any lot in lots { lot.id == signed.lot }
+    })
     and every lot in lots { not is_signed_below_rating(lot, sign_offs) }
 }
 

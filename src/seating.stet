@@ -169,7 +169,8 @@ spec fn is_all_ahead_of(id: Text, lots: [Lot], plan: Plan) -> Bool {
 }
 
 pub fn seat_lots(request: Request, sign_offs: [SignOff]) -> Plan {
-  proved require rules.is_sound(request), rules.are_distinct(sign_offs.map(each => each.lot))
+  proved require rules.is_valid_request(request),
+    rules.are_distinct(sign_offs.map(each => each.lot))
   proved require every lot in request.lots { not rules.is_signed_below_rating(lot, sign_offs) }
   claim rules.is_safe(request, sign_offs, result.placements)
   claim rules.overheats_only_at_need(request, result.placements)
@@ -277,7 +278,7 @@ fn positions_by_id(slots: [Slot]) -> Map<Text, Size> {
 }
 
 fn empty_rooms(request: Request) -> List<Room> {
-  proved require rules.is_sound(request)
+  proved require rules.is_valid_request(request)
   claim are_left(result, request, [])
 
   var rooms = List<Room>()

@@ -6,7 +6,7 @@ import ../ovenslots { Lot, Request, RequestError, SignOff }
 import ../rules
 
 pub fn check_request(request: Request) {
-  claim succeeds == rules.is_sound(request)
+  claim succeeds == rules.is_valid_request(request)
 
   zone_ids = request.zones.map(zone => zone.id)
   slot_ids = request.slots.map(slot => slot.id)
@@ -28,7 +28,7 @@ pub fn check_request(request: Request) {
 }
 
 pub fn check_sign_offs(sign_offs: [SignOff], lots: [Lot]) {
-  claim succeeds == rules.are_valid(sign_offs, lots)
+  claim succeeds == rules.are_valid_sign_offs(sign_offs, lots)
 
   signed_ids = sign_offs.map(sign_off => sign_off.lot)
   if first_repeat(signed_ids) is some(id) { fail RequestError.duplicate_sign_off(id) }

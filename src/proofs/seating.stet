@@ -19,7 +19,7 @@ proof fn placing_adds_to_one_slot(
   placed: Placement,
   slot: Slot,
 ) {
-  require rules.is_sound(request), request.lots.has(lot), placed.lot == lot.id
+  require rules.is_valid_request(request), request.lots.has(lot), placed.lot == lot.id
   claim rules.load(request.lots, placements + [placed], slot)
     == rules.load(request.lots, placements, slot)
       + if placed.slot == slot.id { lot.weight } else { 0 }
@@ -38,7 +38,9 @@ proof fn booking_keeps_rooms(
   lot: Lot,
   placed: Placement,
 ) {
-  require rules.is_sound(request), request.lots.has(lot), are_left(before, request, placements)
+  require rules.is_valid_request(request),
+    request.lots.has(lot),
+    are_left(before, request, placements)
   require seat.room < before.size, after.size == before.size
   require every at in 0..before.size { at == seat.room or after[at] == before[at] }
   require after[seat.room].setpoint == before[seat.room].setpoint
@@ -72,7 +74,9 @@ proof fn booking_is_safe(
   sign_off: SignOff?,
   placed: Placement,
 ) {
-  require rules.is_sound(request), request.lots.has(lot), is_sign_off_for(sign_off, lot, sign_offs)
+  require rules.is_valid_request(request),
+    request.lots.has(lot),
+    is_sign_off_for(sign_off, lot, sign_offs)
   require rules.is_safe(request, sign_offs, placements)
   require seat.room < request.slots.size,
     is_left_of(room, request.slots[seat.room], request, placements)
@@ -163,7 +167,9 @@ proof fn heat_is_needed(
   ceiling: Degrees,
   placed: Placement,
 ) {
-  require rules.is_sound(request), request.lots.has(lot), are_left(rooms, request, placements)
+  require rules.is_valid_request(request),
+    request.lots.has(lot),
+    are_left(rooms, request, placements)
   require rules.overheats_only_at_need(request, placements)
   require seat.room < rooms.size, rooms[seat.room].setpoint <= ceiling
   require is_least_heat(rooms[seat.room].setpoint, rooms, lot, ceiling)
@@ -216,7 +222,9 @@ proof fn choice_is_honored(
   preferred: Size?,
   placed: Placement,
 ) {
-  require rules.is_sound(request), request.lots.has(lot), are_left(rooms, request, placements)
+  require rules.is_valid_request(request),
+    request.lots.has(lot),
+    are_left(rooms, request, placements)
   require rules.honors_preferences(request, placements)
   require lot.rating <= ceiling, is_position_of(preferred, lot.preferred_slot, request.slots)
   require is_choice(seat, rooms, lot, ceiling, preferred)
@@ -245,7 +253,7 @@ proof fn short_gaps_leave_no_seat(
   sign_off: SignOff?,
   earliest: Int,
 ) {
-  require rules.is_sound(request), are_left(rooms, request, placements)
+  require rules.is_valid_request(request), are_left(rooms, request, placements)
   require is_sign_off_for(sign_off, lot, sign_offs)
   require every room in rooms {
     every gap in room.gaps {
@@ -275,7 +283,7 @@ proof fn refusal_is_true(
   sign_off: SignOff?,
   refusal: Refusal,
 ) {
-  require rules.is_sound(request), are_left(rooms, request, placements)
+  require rules.is_valid_request(request), are_left(rooms, request, placements)
   require is_sign_off_for(sign_off, lot, sign_offs)
   require has_no_seat(rooms, lot, ceiling_of(lot, sign_off))
   require is_refusal_of(refusal, request.zones, rooms, lot, ceiling_of(lot, sign_off))
@@ -376,7 +384,7 @@ proof fn refusal_is_exact(
   sign_off: SignOff?,
   refusal: Refusal,
 ) {
-  require rules.is_sound(request), are_left(rooms, request, placements)
+  require rules.is_valid_request(request), are_left(rooms, request, placements)
   require is_sign_off_for(sign_off, lot, sign_offs)
   require has_no_seat(rooms, lot, ceiling_of(lot, sign_off))
   require is_refusal_of(refusal, request.zones, rooms, lot, ceiling_of(lot, sign_off))
