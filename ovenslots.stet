@@ -152,8 +152,6 @@ pub fn assign(request: Request) -> Plan fails RequestError uses nothing {
   claim if fails error { rules.is_true_error(error, request, []) }
   claim if succeeds { rules.is_safe(request, [], result.placements) }
   claim if succeeds { rules.honors_preferences(request, result.placements) }
-  claim if succeeds { rules.gives_true_reasons(request, [], result) }
-  claim if succeeds { rules.serves_urgent_first(request, [], result) }
   claim if succeeds { rules.refuses_exactly(request, [], result) }
   claim if succeeds { rules.accounts_for(request.lots, result) }
   claim if succeeds { rules.is_in_due_order(request.lots, result) }
@@ -182,8 +180,6 @@ pub restricted fn assign_above_rating(request: Request, sign_offs: [SignOff]) ->
 
   claim if succeeds { rules.overheats_only_at_need(request, result.placements) }
   claim if succeeds { rules.honors_preferences(request, result.placements) }
-  claim if succeeds { rules.gives_true_reasons(request, sign_offs, result) }
-  claim if succeeds { rules.serves_urgent_first(request, sign_offs, result) }
   claim if succeeds { rules.refuses_exactly(request, sign_offs, result) }
   claim if succeeds { rules.accounts_for(request.lots, result) }
   claim if succeeds { rules.is_in_due_order(request.lots, result) }

@@ -324,32 +324,6 @@ pub spec fn is_true_reason(
   }
 }
 
-pub spec fn gives_true_reasons(request: Request, sign_offs: [SignOff], plan: Plan) -> Bool {
-  every refusal in plan.refusals {
-    every lot in request.lots {
-      if lot.id == refusal.lot {
-        is_true_reason(refusal.reason, lot, request, sign_offs, plan.placements)
-      }
-    }
-  }
-}
-
-pub spec fn those_due_by(due: Int, lots: [Lot], placements: [Placement]) -> [Placement] {
-  placements.filter(placed => due_of(lots, placed.lot) <= due)
-}
-
-// No lot is refused for the sake of one that's due later: its reason is true without those.
-pub spec fn serves_urgent_first(request: Request, sign_offs: [SignOff], plan: Plan) -> Bool {
-  every refusal in plan.refusals {
-    every lot in request.lots {
-      if lot.id == refusal.lot {
-        as_urgent = those_due_by(lot.due, request.lots, plan.placements)
-        is_true_reason(refusal.reason, lot, request, sign_offs, as_urgent)
-      }
-    }
-  }
-}
-
 pub spec fn position_of(lots: [Lot], id: Text) -> Int {
   lots.find_where(lot => lot.id == id) else lots.size
 }
@@ -406,7 +380,7 @@ pub spec fn is_exact_refusal(
 }
 
 // Each refusal is exact at its lot's turn. A later lot may then take the seat that it wasn't ready
-// for.
+// for, but can't make the reason false, as `reasons_stay_true` shows.
 pub spec fn refuses_exactly(request: Request, sign_offs: [SignOff], plan: Plan) -> Bool {
   every refusal in plan.refusals {
     every lot in request.lots {
@@ -416,6 +390,53 @@ pub spec fn refuses_exactly(request: Request, sign_offs: [SignOff], plan: Plan) 
       }
     }
   }
+}
+
+pub spec fn those_due_by(due: Int, lots: [Lot], placements: [Placement]) -> [Placement] {
+  placements.filter(placed => due_of(lots, placed.lot) <= due)
+}
+
+// Two more promises follow from `refuses_exactly`, since later lots only take time and weight away.
+pub proof fn reasons_stay_true(
+  request: Request,
+  sign_offs: [SignOff],
+  plan: Plan,
+  refusal: Refusal,
+  lot: Lot,
+) {
+  require is_valid_request(request), refuses_exactly(request, sign_offs, plan)
+  require plan.refusals.has(refusal), request.lots.has(lot), lot.id == refusal.lot
+
+  spec ahead = those_ahead_of(lot.id, request.lots, plan.placements)
+  spec as_urgent = those_due_by(lot.due, request.lots, plan.placements)
+
+  // The reason is true of the finished plan.
+  claim is_true_reason(refusal.reason, lot, request, sign_offs, plan.placements)
+
+  // No lot is refused for the sake of one that's due later: its reason is true without those.
+  claim is_true_reason(refusal.reason, lot, request, sign_offs, as_urgent)
+
+  prove is_true_reason(refusal.reason, lot, request, sign_offs, ahead)
+  prove due_of(request.lots, lot.id) == lot.due
+  more_lots_keep_a_reason(refusal.reason, lot, request, sign_offs, ahead, as_urgent)
+  more_lots_keep_a_reason(refusal.reason, lot, request, sign_offs, ahead, plan.placements)
+}
+
+proof fn more_lots_keep_a_reason(
+  reason: Reason,
+  lot: Lot,
+  request: Request,
+  sign_offs: [SignOff],
+  fewer: [Placement],
+  more: [Placement],
+) {
+  require is_true_reason(reason, lot, request, sign_offs, fewer)
+  require every placed in fewer { more.has(placed) }
+  require every slot in request.slots {
+    load(request.lots, fewer, slot) <= load(request.lots, more, slot)
+  }
+
+  claim is_true_reason(reason, lot, request, sign_offs, more)
 }
 
 // No slot that's hot enough for the lot, and cooler than the setpoint, has both its weight and its

@@ -177,8 +177,6 @@ pub fn seat_lots(request: Request, sign_offs: [SignOff]) -> Plan {
   claim rules.honors_preferences(request, result.placements)
   claim rules.accounts_for(request.lots, result)
   claim rules.is_in_due_order(request.lots, result)
-  claim rules.gives_true_reasons(request, sign_offs, result)
-  claim rules.serves_urgent_first(request, sign_offs, result)
   claim rules.refuses_exactly(request, sign_offs, result)
 
   sign_off_by_lot = by_lot(sign_offs)
@@ -198,11 +196,9 @@ pub fn seat_lots(request: Request, sign_offs: [SignOff]) -> Plan {
     // then its preferred slot.
     invariant rules.overheats_only_at_need(request, plan.placements)
     invariant rules.honors_preferences(request, plan.placements)
-    invariant rules.gives_true_reasons(request, sign_offs, plan)
 
     // The queue is sorted, so each lot is due no earlier than those that the plan already lists.
     invariant rules.is_in_due_order(request.lots, plan)
-    invariant rules.serves_urgent_first(request, sign_offs, plan)
     invariant every later in queue[at..] { is_all_due_by(later.due, request.lots, plan) }
     invariant every id: Text {
       rules.times_listed(plan, id) == queue[..at].count(each => each.id == id)
@@ -235,14 +231,11 @@ pub fn seat_lots(request: Request, sign_offs: [SignOff]) -> Plan {
       proof choice_is_honored(
         request, plan.placements, before, seat, lot, ceiling, preferred, placed,
       )
-      proof reasons_stay_true(request, sign_offs, plan, placed)
-      proof placing_keeps_priority(request, sign_offs, plan, placed)
       proof refusals_stay_exact(request, sign_offs, plan, placed)
       plan.placements.push(placed)
     } else {
       refusal = refuse(request.zones, rooms, lot, ceiling)
       proof refusal_is_true(request, sign_offs, plan.placements, rooms, lot, sign_off, refusal)
-      proof all_are_as_urgent(request.lots, plan.placements, lot.due)
       proof refusal_is_exact(request, sign_offs, plan.placements, rooms, lot, sign_off, refusal)
       proof all_are_ahead(request.lots, plan.placements, lot.id)
       plan.refusals.push(refusal)

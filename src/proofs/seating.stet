@@ -305,61 +305,6 @@ proof fn refusal_is_true(
   }
 }
 
-// A later placement only takes time and weight away, so it can't make room for a refused lot.
-proof fn reasons_stay_true(request: Request, sign_offs: [SignOff], plan: Plan, placed: Placement) {
-  require rules.gives_true_reasons(request, sign_offs, plan)
-  claim every refusal in plan.refusals {
-    every lot in request.lots {
-      if lot.id == refusal.lot {
-        rules.is_true_reason(refusal.reason, lot, request, sign_offs, plan.placements + [placed])
-      }
-    }
-  }
-}
-
-proof fn all_are_as_urgent(lots: [Lot], placements: [Placement], due: Minute) {
-  require every placed in placements { rules.due_of(lots, placed.lot) <= due }
-  claim rules.those_due_by(due, lots, placements) == placements
-}
-
-proof fn one_reason_stays_true(
-  reason: Reason,
-  lot: Lot,
-  request: Request,
-  sign_offs: [SignOff],
-  placements: [Placement],
-  placed: Placement,
-) {
-  require rules.is_true_reason(reason, lot, request, sign_offs, placements)
-  claim rules.is_true_reason(reason, lot, request, sign_offs, placements + [placed])
-}
-
-// A new placement is either due later than a refused lot, and doesn't count, or takes more away.
-proof fn placing_keeps_priority(
-  request: Request,
-  sign_offs: [SignOff],
-  plan: Plan,
-  placed: Placement,
-) {
-  require rules.serves_urgent_first(request, sign_offs, plan)
-  claim every refusal in plan.refusals {
-    every lot in request.lots {
-      if lot.id == refusal.lot {
-        rules.is_true_reason(
-          refusal.reason,
-          lot,
-          request,
-          sign_offs,
-          rules.those_due_by(lot.due, request.lots, plan.placements + [placed]),
-        )
-      }
-    }
-  } by {
-    spec before = rules.those_due_by(lot.due, request.lots, plan.placements)
-    one_reason_stays_true(refusal.reason, lot, request, sign_offs, before, placed)
-  }
-}
-
 proof fn queue_is_in_turn(lots: [Lot], queue: [Lot]) {
   require rules.are_distinct(lots.map(lot => lot.id))
   require queue.sorted((a, b) => a.due < b.due), keeps_ties(queue, lots, (a, b) => a.due < b.due)
