@@ -151,6 +151,7 @@ pub fn assign(request: Request) -> Plan fails RequestError uses nothing {
   claim succeeds == rules.is_valid_request(request)
   claim if fails error { rules.is_true_error(error, request, []) }
   claim if succeeds { rules.is_safe(request, [], result.placements) }
+  claim if succeeds { rules.takes_least_late_seats(request, result.placements) }
   claim if succeeds { rules.honors_preferences(request, result.placements) }
   claim if succeeds { rules.refuses_exactly(request, [], result) }
   claim if succeeds { rules.accounts_for(request.lots, result) }
@@ -179,6 +180,7 @@ pub restricted fn assign_above_rating(request: Request, sign_offs: [SignOff]) ->
   }
 
   claim if succeeds { rules.overheats_only_at_need(request, result.placements) }
+  claim if succeeds { rules.takes_least_late_seats(request, result.placements) }
   claim if succeeds { rules.honors_preferences(request, result.placements) }
   claim if succeeds { rules.refuses_exactly(request, sign_offs, result) }
   claim if succeeds { rules.accounts_for(request.lots, result) }

@@ -493,34 +493,58 @@ pub spec fn is_seat(
     and every minute in stay.start..stay.end { is_open(placements, slot, minute) }
 }
 
-pub spec fn minutes_late(end: Int, lot: Lot) -> Int { max(end - lot.due, 0) }
-
-// The lot was right to take its placement and not that stay. No preference makes it later. It
-// leaves its preferred slot only to be less late, and otherwise goes there as early as it can.
-pub spec fn is_no_worse(placed: Placement, stay: Window, slot: Slot, lot: Lot) -> Bool {
-  if lot.preferred_slot != slot.id {
-    minutes_late(placed.end, lot) <= minutes_late(stay.end, lot)
-  } else if placed.slot != slot.id {
-    minutes_late(placed.end, lot) < minutes_late(stay.end, lot)
-  } else {
-    placed.start <= stay.start
+// The placement is the lot's, and the earlier ones left it this stay as a seat that it may have.
+// Those are the seats within its rating, or if it went above that, the ones that are no hotter.
+// `needs_its_heat` is what keeps it from going hotter than it has to.
+pub spec fn is_alternative(
+  stay: Window,
+  slot: Slot,
+  lot: Lot,
+  placed: Placement,
+  request: Request,
+  earlier: [Placement],
+) -> Bool {
+  lot.id == placed.lot and any zone in request.zones {
+    zone.id == placed.zone
+      and is_seat(stay, slot, lot, max(lot.rating, zone.setpoint), request, earlier)
   }
 }
 
-// The placement is no worse than any seat that the earlier ones left its lot, and that it may have.
-// Those are the seats within its rating, or if it went above that, the ones that are no hotter.
-// `needs_its_heat` is what keeps it from going hotter than it has to.
-pub spec fn is_well_chosen(request: Request, earlier: [Placement], placed: Placement) -> Bool {
+pub spec fn minutes_late(end: Int, lot: Lot) -> Int { max(end - lot.due, 0) }
+
+// No other seat would have made the lot less late, whichever slot it prefers.
+pub spec fn is_least_late(request: Request, earlier: [Placement], placed: Placement) -> Bool {
   opaque
 
   every lot in request.lots {
-    every zone in request.zones {
-      if lot.id == placed.lot and zone.id == placed.zone {
-        every slot in request.slots {
-          every stay: Window {
-            if is_seat(stay, slot, lot, max(lot.rating, zone.setpoint), request, earlier) {
-              is_no_worse(placed, stay, slot, lot)
-            }
+    every slot in request.slots {
+      every stay: Window {
+        if is_alternative(stay, slot, lot, placed, request, earlier) {
+          minutes_late(placed.end, lot) <= minutes_late(stay.end, lot)
+        }
+      }
+    }
+  }
+}
+
+pub spec fn takes_least_late_seats(request: Request, placements: [Placement]) -> Bool {
+  every at, placed in placements { is_least_late(request, placements[..at], placed) }
+}
+
+// The lot leaves its preferred slot only to be less late, and otherwise goes there as early as it
+// can.
+pub spec fn heeds_preference(request: Request, earlier: [Placement], placed: Placement) -> Bool {
+  opaque
+
+  every lot in request.lots {
+    every slot in request.slots {
+      every stay: Window {
+        if lot.preferred_slot == slot.id
+            and is_alternative(stay, slot, lot, placed, request, earlier) {
+          if placed.slot == slot.id {
+            placed.start <= stay.start
+          } else {
+            minutes_late(placed.end, lot) < minutes_late(stay.end, lot)
           }
         }
       }
@@ -529,5 +553,5 @@ pub spec fn is_well_chosen(request: Request, earlier: [Placement], placed: Place
 }
 
 pub spec fn honors_preferences(request: Request, placements: [Placement]) -> Bool {
-  every at, placed in placements { is_well_chosen(request, placements[..at], placed) }
+  every at, placed in placements { heeds_preference(request, placements[..at], placed) }
 }

@@ -174,6 +174,7 @@ pub fn seat_lots(request: Request, sign_offs: [SignOff]) -> Plan {
   proved require every lot in request.lots { not rules.is_signed_below_rating(lot, sign_offs) }
   claim rules.is_safe(request, sign_offs, result.placements)
   claim rules.overheats_only_at_need(request, result.placements)
+  claim rules.takes_least_late_seats(request, result.placements)
   claim rules.honors_preferences(request, result.placements)
   claim rules.accounts_for(request.lots, result)
   claim rules.is_in_due_order(request.lots, result)
@@ -195,6 +196,7 @@ pub fn seat_lots(request: Request, sign_offs: [SignOff]) -> Plan {
     // Each lot takes the least heat that the rooms offer at its turn, then the least lateness, and
     // then its preferred slot.
     invariant rules.overheats_only_at_need(request, plan.placements)
+    invariant rules.takes_least_late_seats(request, plan.placements)
     invariant rules.honors_preferences(request, plan.placements)
 
     // The queue is sorted, so each lot is due no earlier than those that the plan already lists.

@@ -225,10 +225,12 @@ proof fn choice_is_honored(
   require rules.is_valid_request(request),
     request.lots.has(lot),
     are_left(rooms, request, placements)
+  require rules.takes_least_late_seats(request, placements)
   require rules.honors_preferences(request, placements)
   require lot.rating <= ceiling, is_position_of(preferred, lot.preferred_slot, request.slots)
   require is_choice(seat, rooms, lot, ceiling, preferred)
   require is_in_gap(placed, rooms[seat.room].gaps[seat.gap], request.slots[seat.room], lot)
+  claim rules.takes_least_late_seats(request, placements + [placed])
   claim rules.honors_preferences(request, placements + [placed])
 
   spec hottest = max(lot.rating, rooms[seat.room].setpoint)
@@ -236,7 +238,14 @@ proof fn choice_is_honored(
   prove every at, slot in request.slots {
     every stay: Window {
       if rules.is_seat(stay, slot, lot, hottest, request, placements) {
-        rules.is_no_worse(placed, stay, slot, lot)
+        rules.minutes_late(placed.end, lot) <= rules.minutes_late(stay.end, lot)
+          and if lot.preferred_slot == slot.id {
+            if placed.slot == slot.id {
+              placed.start <= stay.start
+            } else {
+              rules.minutes_late(placed.end, lot) < rules.minutes_late(stay.end, lot)
+            }
+          }
       }
     }
   } by {
