@@ -1,6 +1,156 @@
-// The reasons why each step of `seat_lots` keeps its invariants.
+// The terms of the planner's inner claims, and why each step of `seat_lots` keeps its invariants.
 
 part of seating
+
+// The room is exactly what the placements have left of the slot.
+spec fn is_left_of(room: Room, slot: Slot, request: Request, placements: [Placement]) -> Bool {
+  opaque
+
+  (every zone in request.zones {
+    if zone.id == slot.zone { zone.setpoint == room.setpoint }
+  })
+    and room.grams_left == rules.weight_left(request.lots, placements, slot)
+    and free_time.are_apart(room.gaps)
+    and every minute: Int {
+      rules.covers(room.gaps, minute) == rules.is_open(placements, slot, minute)
+    }
+}
+
+spec fn are_left(rooms: [Room], request: Request, placements: [Placement]) -> Bool {
+  rooms.size == request.slots.size
+    and every at, slot in request.slots { is_left_of(rooms[at], slot, request, placements) }
+}
+
+spec fn is_sign_off_for(found: SignOff?, lot: Lot, sign_offs: [SignOff]) -> Bool {
+  (if found is some(signed) {
+    signed.lot == lot.id and lot.rating <= signed.up_to and sign_offs.has(signed)
+  })
+    and every signed in sign_offs {
+      if signed.lot == lot.id { found == signed }
+    }
+}
+
+spec fn fits(room: Room, gap: Int, lot: Lot, ceiling: Degrees) -> Bool {
+  suits(room.setpoint, lot, ceiling) and has_space(room, gap, lot)
+}
+
+// The room can take the lot's weight, and the gap has its dwell left once it's ready.
+spec fn has_space(room: Room, gap: Int, lot: Lot) -> Bool {
+  lot.weight <= room.grams_left
+    and 0 <= gap < room.gaps.size
+    and max(room.gaps[gap].start, rules.ready_time(lot)) + lot.dwell <= room.gaps[gap].end
+}
+
+spec fn has_no_seat(rooms: [Room], lot: Lot, ceiling: Degrees) -> Bool {
+  every room in rooms {
+    every gap in 0..room.gaps.size { not fits(room, gap, lot, ceiling) }
+  }
+}
+
+// If the setpoint is above the lot's rating, the lot fits in none of the rooms that are cooler.
+spec fn is_least_heat(setpoint: Degrees, rooms: [Room], lot: Lot, ceiling: Degrees) -> Bool {
+  every room in rooms {
+    every gap in 0..room.gaps.size {
+      if fits(room, gap, lot, ceiling) { setpoint <= max(room.setpoint, lot.rating) }
+    }
+  }
+}
+
+spec fn delivery_in(gap: Window, lot: Lot) -> Int {
+  max(earliest_start(gap, lot) + lot.dwell, lot.due)
+}
+
+// The lot fits in the seat, and in no earlier gap of that room. No seat takes less heat, and none
+// that takes as little is less late.
+spec fn is_least_cost(seat: Seat, rooms: [Room], lot: Lot, ceiling: Degrees) -> Bool {
+  seat.room < rooms.size
+    and fits(rooms[seat.room], seat.gap, lot, ceiling)
+    and (every gap in 0..seat.gap { not fits(rooms[seat.room], gap, lot, ceiling) })
+    and is_least_heat(rooms[seat.room].setpoint, rooms, lot, ceiling)
+    and every room in rooms {
+      every gap in 0..room.gaps.size {
+        if is_rival(room, gap, rooms[seat.room], lot, ceiling) {
+          delivery_in(rooms[seat.room].gaps[seat.gap], lot) <= delivery_in(room.gaps[gap], lot)
+        }
+      }
+    }
+}
+
+// The lot fits in the gap, with no more heat above its rating than in the chosen room.
+spec fn is_rival(room: Room, gap: Int, chosen: Room, lot: Lot, ceiling: Degrees) -> Bool {
+  fits(room, gap, lot, ceiling) and room.setpoint <= max(chosen.setpoint, lot.rating)
+}
+
+// The seat is one of least cost, and is in the preferred room unless every seat there costs more.
+spec fn is_choice(seat: Seat, rooms: [Room], lot: Lot, ceiling: Degrees, preferred: Size?) -> Bool {
+  is_least_cost(seat, rooms, lot, ceiling)
+    and if preferred is some(at) and at != seat.room {
+      at < rooms.size and every gap in 0..rooms[at].gaps.size {
+        if is_rival(rooms[at], gap, rooms[seat.room], lot, ceiling) {
+          delivery_in(rooms[seat.room].gaps[seat.gap], lot) < delivery_in(rooms[at].gaps[gap], lot)
+        }
+      }
+    }
+}
+
+spec fn is_position_of(found: Size?, id: Text?, slots: [Slot]) -> Bool {
+  opaque
+
+  (if found is some(at) { at < slots.size })
+    and every at, slot in slots { (found == at) == (id == slot.id) }
+}
+
+spec fn accepts(room: Room, lot: Lot, ceiling: Degrees) -> Bool {
+  suits(room.setpoint, lot, ceiling) and lot.weight <= room.grams_left
+}
+
+// Whatever its ready time, the lot fits in a gap from that minute and from no later one. If there's
+// no such minute, it fits in no gap.
+spec fn is_latest_start(latest: Minute?, rooms: [Room], lot: Lot, ceiling: Degrees) -> Bool {
+  (every room in rooms {
+    every gap in room.gaps {
+      if accepts(room, lot, ceiling) and gap.start + lot.dwell <= gap.end {
+        latest is some(start) and gap.end <= start + lot.dwell
+      }
+    }
+  })
+    and if latest is some(start) {
+      any room in rooms {
+        accepts(room, lot, ceiling)
+          and any gap in room.gaps { gap.start <= start and start + lot.dwell == gap.end }
+      }
+    }
+}
+
+spec fn is_refusal_of(
+  refusal: Refusal,
+  zones: [Zone],
+  rooms: [Room],
+  lot: Lot,
+  ceiling: Degrees,
+) -> Bool {
+  refusal.lot == lot.id
+    and (if lot.ready is none {
+      refusal.ready_by is none
+    } else {
+      is_latest_start(refusal.ready_by, rooms, lot, ceiling)
+    })
+    and if refusal.ready_by is none {
+      refusal.reason == why_refused(zones, rooms, lot, ceiling)
+    } else {
+      refusal.reason == :not_ready_in_time
+    }
+}
+
+spec fn is_all_due_by(minute: Minute, lots: [Lot], plan: Plan) -> Bool {
+  (every placed in plan.placements { rules.due_of(lots, placed.lot) <= minute })
+    and every refusal in plan.refusals { rules.due_of(lots, refusal.lot) <= minute }
+}
+
+spec fn is_all_ahead_of(id: Text, lots: [Lot], plan: Plan) -> Bool {
+  (every placed in plan.placements { rules.goes_before(lots, placed.lot, id) })
+    and every refusal in plan.refusals { rules.goes_before(lots, refusal.lot, id) }
+}
 
 // The placement puts the lot in the slot, inside the gap and once it's ready.
 spec fn is_in_gap(placed: Placement, gap: Window, slot: Slot, lot: Lot) -> Bool {
