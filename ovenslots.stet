@@ -158,7 +158,7 @@ pub fn assign(request: Request) -> Plan fails RequestError uses nothing {
   claim if succeeds { rules.is_in_due_order(request.lots, result) }
 
   validation.check_request(request)
-  seating.seat_lots(request, [])
+  seating.seat_lots(request, Map())
 }
 
 // Like `assign`, but a lot that has a sign-off, and finds no seat within its rating, goes in the
@@ -187,6 +187,6 @@ pub restricted fn assign_above_rating(request: Request, sign_offs: [SignOff]) ->
   claim if succeeds { rules.is_in_due_order(request.lots, result) }
 
   validation.check_request(request)
-  validation.check_sign_offs(sign_offs, request.lots)
-  seating.seat_lots(request, sign_offs)
+  sign_off_by_lot = validation.check_sign_offs(sign_offs, request.lots)
+  seating.seat_lots(request, sign_off_by_lot)
 }

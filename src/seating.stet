@@ -18,9 +18,11 @@ type Room { setpoint: Degrees, grams_left: Grams, gaps: List<Window> }
 // A place where a lot fits, as positions in the list of rooms and in that room's gaps.
 type Seat { room: Size, gap: Size }
 
-pub fn seat_lots(request: Request, sign_offs: [SignOff]) -> Plan {
-  proved require rules.is_valid_request(request),
-    rules.are_distinct(sign_offs.map(each => each.lot))
+pub fn seat_lots(request: Request, sign_off_by_lot: Map<Text, SignOff>) -> Plan {
+  spec sign_offs = sign_off_by_lot.values()
+
+  proved require rules.is_valid_request(request)
+  proved require every id, sign_off in sign_off_by_lot { sign_off.lot == id }
   proved require every lot in request.lots { not rules.is_signed_below_rating(lot, sign_offs) }
   claim rules.is_safe(request, sign_offs, result.placements)
   claim rules.overheats_only_at_need(request, result.placements)
@@ -30,7 +32,6 @@ pub fn seat_lots(request: Request, sign_offs: [SignOff]) -> Plan {
   claim rules.is_in_due_order(request.lots, result)
   claim rules.refuses_exactly(request, sign_offs, result)
 
-  sign_off_by_lot = by_lot(sign_offs)
   room_by_slot = positions_by_id(request.slots)
   var rooms = empty_rooms(request)
   var plan = Plan { placements: [], refusals: [] }
@@ -96,16 +97,6 @@ pub fn seat_lots(request: Request, sign_offs: [SignOff]) -> Plan {
 
   proof each_id_is_queued_once(request.lots, queue)
   plan
-}
-
-fn by_lot(sign_offs: [SignOff]) -> Map<Text, SignOff> {
-  proved require rules.are_distinct(sign_offs.map(each => each.lot))
-  claim every lot: Lot {
-    rules.is_signed_below_rating(lot, sign_offs)
-      or is_sign_off_for(result.get(lot.id), lot, sign_offs)
-  }
-
-  Map.of(sign_offs, each => (each.lot, each))
 }
 
 fn positions_by_id(slots: [Slot]) -> Map<Text, Size> {

@@ -27,8 +27,13 @@ pub fn check_request(request: Request) {
   }
 }
 
-pub fn check_sign_offs(sign_offs: [SignOff], lots: [Lot]) {
+// Returns the sign-offs by their lots' ids.
+pub fn check_sign_offs(sign_offs: [SignOff], lots: [Lot]) -> Map<Text, SignOff> {
   claim succeeds == rules.are_valid_sign_offs(sign_offs, lots)
+  claim if succeeds { result.values() == sign_offs }
+  claim if succeeds {
+    every id, sign_off in result { sign_off.lot == id }
+  }
 
   signed_ids = sign_offs.map(sign_off => sign_off.lot)
   if first_repeat(signed_ids) is some(id) { fail RequestError.duplicate_sign_off(id) }
@@ -43,12 +48,14 @@ pub fn check_sign_offs(sign_offs: [SignOff], lots: [Lot]) {
   }
 
   // If it's the rating that's wrong, going by it would ruin the parts.
-  allowed = Map.of(sign_offs, sign_off => (sign_off.lot, sign_off.up_to))
+  by_lot = Map.of(sign_offs, sign_off => (sign_off.lot, sign_off))
   for lot in lots {
-    if allowed.get(lot.id) is some(up_to) and up_to < lot.rating {
+    if by_lot.get(lot.id) is some(sign_off) and sign_off.up_to < lot.rating {
       fail RequestError.sign_off_below_rating(lot.id)
     }
   }
+
+  by_lot
 }
 
 const empty_braille_cell: Char = '\u{2800}'
