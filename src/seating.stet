@@ -15,6 +15,15 @@ part proofs/seating
 // What a slot still has to offer. The gaps leave out the changeover on both sides of each lot.
 type Room { setpoint: Degrees, grams_left: Grams, gaps: List<Window> }
 
+// A lot, with its sign-off and its preference looked up.
+type Job {
+  lot: read Lot,
+  // The hottest setpoint that the lot may go in: its sign-off's, or else its rating.
+  ceiling: Degrees,
+  reference: Str?,
+  preferred_room: Size?,
+}
+
 // A place where a lot fits, as positions in the list of rooms and in that room's gaps.
 type Seat { room: Size, gap: Size }
 
@@ -63,12 +72,11 @@ pub fn seat_lots(request: Request, sign_off_by_lot: Map<Text, SignOff>) -> Plan 
     invariant rules.refuses_exactly(request, sign_offs, plan)
 
     prove rules.due_of(request.lots, lot.id) == lot.due
-    sign_off = sign_off_by_lot.get(lot.id)
-    ceiling = ceiling_of(lot, sign_off)
-    preferred = if lot.preferred_slot is some(id) { room_by_slot.get(id) } else { none }
-    if choose_seat(rooms, lot, ceiling, preferred) is some(seat) {
+    job = job_for(lot, sign_off_by_lot, room_by_slot)
+    prove is_job_for(job, request, sign_offs)
+    if choose_seat(rooms, job) is some(seat) {
       spec before = rooms
-      placed = rooms[seat.room].book(seat.gap, request.slots[seat.room], lot, sign_off)
+      placed = rooms[seat.room].book(seat.gap, request.slots[seat.room], job)
       proof booking_keeps_rooms(request, plan.placements, before, rooms, seat, lot, placed)
       proof booking_is_safe(
         request,
@@ -76,20 +84,17 @@ pub fn seat_lots(request: Request, sign_off_by_lot: Map<Text, SignOff>) -> Plan 
         plan.placements,
         before[seat.room],
         seat,
-        lot,
-        sign_off,
+        job,
         placed,
       )
-      proof heat_is_needed(request, plan.placements, before, seat, lot, ceiling, placed)
-      proof choice_is_honored(
-        request, plan.placements, before, seat, lot, ceiling, preferred, placed,
-      )
+      proof heat_is_needed(request, plan.placements, before, seat, job, placed)
+      proof choice_is_honored(request, sign_offs, plan.placements, before, seat, job, placed)
       proof refusals_stay_exact(request, sign_offs, plan, placed)
       plan.placements.push(placed)
     } else {
-      refusal = refuse(request.zones, rooms, lot, ceiling)
-      proof refusal_is_true(request, sign_offs, plan.placements, rooms, lot, sign_off, refusal)
-      proof refusal_is_exact(request, sign_offs, plan.placements, rooms, lot, sign_off, refusal)
+      refusal = refuse(request.zones, rooms, job)
+      proof refusal_is_true(request, sign_offs, plan.placements, rooms, job, refusal)
+      proof refusal_is_exact(request, sign_offs, plan.placements, rooms, job, refusal)
       proof all_are_ahead(request.lots, plan.placements, lot.id)
       plan.refusals.push(refusal)
     }
@@ -131,54 +136,58 @@ fn empty_rooms(request: Request) -> List<Room> {
   rooms
 }
 
-// The hottest setpoint that the lot may go in.
-fn ceiling_of(lot: Lot, sign_off: SignOff?) -> Degrees {
-  if sign_off is some(signed) { signed.up_to } else { lot.rating }
+fn job_for(lot: Lot, sign_off_by_lot: Map<Text, SignOff>, room_by_slot: Map<Text, Size>) -> Job {
+  preferred_room = if lot.preferred_slot is some(id) { room_by_slot.get(id) } else { none }
+  if sign_off_by_lot.get(lot.id) is some(sign_off) {
+    Job { lot, ceiling: sign_off.up_to, reference: sign_off.reference, preferred_room }
+  } else {
+    Job { lot, ceiling: lot.rating, reference: none, preferred_room }
+  }
 }
 
 // Puts the lot in a gap as early as it can go, and takes what it uses up out of the room.
-fn Room.book(edit self, gap: Size, slot: Slot, lot: Lot, sign_off: SignOff?) -> Placement {
-  proved require has_space(self, gap, lot), free_time.are_apart(@gaps)
-  claim is_in_gap(result, (old @gaps)[gap], slot, lot)
-  claim result.sign_off == if old @setpoint > lot.rating { sign_off?.reference } else { none }
-  claim @grams_left == old @grams_left - if slot.changeover is none { lot.weight } else { 0 }
+fn Room.book(edit self, gap: Size, slot: Slot, job: Job) -> Placement {
+  proved require has_space(self, gap, job.lot), free_time.are_apart(@gaps)
+  claim is_in_gap(result, (old @gaps)[gap], slot, job.lot)
+  claim result.sign_off == if old @setpoint > job.lot.rating { job.reference } else { none }
+  claim @grams_left == old @grams_left - if slot.changeover is none { job.lot.weight } else { 0 }
   claim free_time.are_apart(@gaps)
   claim every minute: Int {
     rules.covers(@gaps, minute)
       == (rules.covers(old @gaps, minute) and not rules.blocks(result, slot, minute))
   }
 
-  start = earliest_start(@gaps[gap], lot)
-  end = start + lot.dwell
+  start = earliest_start(@gaps[gap], job.lot)
+  end = start + job.lot.dwell
   margin = slot.changeover else 0
   free_time.take_out(edit @gaps, i128(start) - margin, i128(end) + margin)
 
   // A reloaded slot is emptied after each lot, so it keeps its whole limit.
-  if slot.changeover is none { @grams_left -= lot.weight }
+  if slot.changeover is none { @grams_left -= job.lot.weight }
   Placement {
-    lot: lot.id,
+    lot: job.lot.id,
     slot: slot.id,
     zone: slot.zone,
     start,
     end,
-    is_late: end > lot.due,
-    sign_off: if @setpoint > lot.rating { sign_off?.reference } else { none },
+    is_late: end > job.lot.due,
+    sign_off: if @setpoint > job.lot.rating { job.reference } else { none },
   }
 }
 
-// The lot takes its best seat, unless the room at `preferred` has one that costs no more. Putting
+// The lot takes its best seat, unless its preferred room has one that costs no more. Putting
 // the preference in `Rank` would do the same, but slows the search for every lot.
-fn choose_seat(rooms: [Room], lot: Lot, ceiling: Degrees, preferred: Size?) -> Seat? {
+fn choose_seat(rooms: [Room], job: Job) -> Seat? {
   proved require every room in rooms { free_time.are_apart(room.gaps) }
-  proved require if preferred is some(at) { at < rooms.size }
-  claim if result is some(seat) { is_choice(seat, rooms, lot, ceiling, preferred) }
-  claim if result is none { has_no_seat(rooms, lot, ceiling) }
+  proved require if job.preferred_room is some(at) { at < rooms.size }
+  claim if result is some(seat) { is_choice(seat, rooms, job) }
+  claim if result is none { has_no_seat(rooms, job) }
 
-  best = try best_seat(rooms, lot, ceiling)
-  at = preferred else return best
-  within = best_seat(rooms[at..at + 1], lot, ceiling) else return best
+  best = try best_seat(rooms, job)
+  at = job.preferred_room else return best
+  within = best_seat(rooms[at..at + 1], job) else return best
   wanted = Seat { room: at, gap: within.gap }
-  if cost_of(wanted, rooms, lot) == cost_of(best, rooms, lot) { wanted } else { best }
+  if cost_of(wanted, rooms, job.lot) == cost_of(best, rooms, job.lot) { wanted } else { best }
 }
 
 // The parts of a seat's rank that come ahead of a preference.
@@ -191,25 +200,26 @@ fn cost_of(seat: Seat, rooms: [Room], lot: Lot) -> (Degrees, Minute) {
 }
 
 // The seat that the lot takes if it has no preference.
-fn best_seat(rooms: [Room], lot: Lot, ceiling: Degrees) -> Seat? {
+fn best_seat(rooms: [Room], job: Job) -> Seat? {
   proved require every room in rooms { free_time.are_apart(room.gaps) }
-  claim if result is some(seat) { is_least_cost(seat, rooms, lot, ceiling) }
-  claim if result is none { has_no_seat(rooms, lot, ceiling) }
+  claim if result is some(seat) { is_least_cost(seat, rooms, job) }
+  claim if result is none { has_no_seat(rooms, job) }
 
   var best: Seat? = none, best_rank: Rank? = none
   for at, room in rooms {
     invariant (best is none) == (best_rank is none)
-    invariant if best is none { has_no_seat(rooms[..at], lot, ceiling) }
+    invariant if best is none { has_no_seat(rooms[..at], job) }
     invariant if best is some(seat) and best_rank is some(leader) {
-      is_least_cost(seat, rooms[..at], lot, ceiling)
-        and leader.heat == max(rooms[seat.room].setpoint, lot.rating)
-        and leader.delivery == delivery_in(rooms[seat.room].gaps[seat.gap], lot)
+      is_least_cost(seat, rooms[..at], job)
+        and leader.heat == max(rooms[seat.room].setpoint, job.lot.rating)
+        and leader.delivery == delivery_in(rooms[seat.room].gaps[seat.gap], job.lot)
     }
 
-    if not suits(room.setpoint, lot, ceiling) or room.grams_left < lot.weight { continue }
-    gap = room.gaps.find_where(each => is_long_enough(earliest_start(each, lot), each.end, lot))
-      else continue
-    rank = rank_of(room, earliest_start(room.gaps[gap], lot) + lot.dwell, lot)
+    if not suits(room.setpoint, job) or room.grams_left < job.lot.weight { continue }
+    gap = room.gaps.find_where(
+      each => is_long_enough(earliest_start(each, job.lot), each.end, job.lot)
+    ) else continue
+    rank = rank_of(room, earliest_start(room.gaps[gap], job.lot) + job.lot.dwell, job.lot)
     if best_rank is some(leader) and leader <= rank { continue }
     best = Seat { room: at, gap }
     best_rank = rank
@@ -244,27 +254,27 @@ fn rank_of(room: Room, end: Minute, lot: Lot) -> Rank {
 }
 
 // Explains why `best_seat` found nothing.
-fn refuse(zones: [Zone], rooms: [Room], lot: Lot, ceiling: Degrees) -> Refusal {
+fn refuse(zones: [Zone], rooms: [Room], job: Job) -> Refusal {
   proved require every room in rooms { free_time.are_apart(room.gaps) }
-  claim is_refusal_of(result, zones, rooms, lot, ceiling)
+  claim is_refusal_of(result, zones, rooms, job)
 
-  if lot.ready is not none and latest_start(rooms, lot, ceiling) is some(ready_by) {
-    return Refusal { lot: lot.id, reason: :not_ready_in_time, ready_by }
+  if job.lot.ready is not none and latest_start(rooms, job) is some(ready_by) {
+    return Refusal { lot: job.lot.id, reason: :not_ready_in_time, ready_by }
   }
 
-  Refusal { lot: lot.id, reason: why_refused(zones, rooms, lot, ceiling) }
+  Refusal { lot: job.lot.id, reason: why_refused(zones, rooms, job) }
 }
 
 // The last minute at which the lot could start in any room, if it were always ready.
-fn latest_start(rooms: [Room], lot: Lot, ceiling: Degrees) -> Minute? {
+fn latest_start(rooms: [Room], job: Job) -> Minute? {
   proved require every room in rooms { free_time.are_apart(room.gaps) }
-  claim is_latest_start(result, rooms, lot, ceiling)
+  claim is_latest_start(result, rooms, job)
 
   var latest: Minute? = none
   for room in rooms {
-    if not suits(room.setpoint, lot, ceiling) or room.grams_left < lot.weight { continue }
-    gap = room.gaps.last_where(each => is_long_enough(each.start, each.end, lot)) else continue
-    start = gap.end - lot.dwell
+    if not suits(room.setpoint, job) or room.grams_left < job.lot.weight { continue }
+    gap = room.gaps.last_where(each => is_long_enough(each.start, each.end, job.lot)) else continue
+    start = gap.end - job.lot.dwell
     if latest is some(leader) and leader >= start { continue }
     latest = start
   }
@@ -273,13 +283,12 @@ fn latest_start(rooms: [Room], lot: Lot, ceiling: Degrees) -> Minute? {
 }
 
 // Explains why the lot has no seat, even if it's always ready.
-fn why_refused(zones: [Zone], rooms: [Room], lot: Lot, ceiling: Degrees) -> Reason {
-  if not zones.any(zone => is_hot_enough(zone.setpoint, lot)) { return :no_zone_hot_enough }
-  if not zones.any(zone => suits(zone.setpoint, lot, ceiling)) { return :no_zone_cool_enough }
+fn why_refused(zones: [Zone], rooms: [Room], job: Job) -> Reason {
+  if not zones.any(zone => is_hot_enough(zone.setpoint, job.lot)) { return :no_zone_hot_enough }
+  if not zones.any(zone => suits(zone.setpoint, job)) { return :no_zone_cool_enough }
 
-  has_slot = rooms.any(room => suits(room.setpoint, lot, ceiling))
-  can_carry =
-    rooms.any(room => suits(room.setpoint, lot, ceiling) and lot.weight <= room.grams_left)
+  has_slot = rooms.any(room => suits(room.setpoint, job))
+  can_carry = rooms.any(room => suits(room.setpoint, job) and job.lot.weight <= room.grams_left)
   if has_slot and not can_carry { :too_heavy } else { :no_slot_long_enough }
 }
 
@@ -287,8 +296,8 @@ fn is_hot_enough(setpoint: Degrees, lot: Lot) -> Bool {
   if lot.min_temperature is some(least) { setpoint >= least } else { true }
 }
 
-fn suits(setpoint: Degrees, lot: Lot, ceiling: Degrees) -> Bool {
-  is_hot_enough(setpoint, lot) and setpoint <= ceiling
+fn suits(setpoint: Degrees, job: Job) -> Bool {
+  is_hot_enough(setpoint, job.lot) and setpoint <= job.ceiling
 }
 
 fn earliest_start(gap: Window, lot: Lot) -> Minute {

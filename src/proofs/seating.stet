@@ -21,17 +21,21 @@ spec fn are_left(rooms: [Room], request: Request, placements: [Placement]) -> Bo
     and every at, slot in request.slots { is_left_of(rooms[at], slot, request, placements) }
 }
 
-spec fn is_sign_off_for(found: SignOff?, lot: Lot, sign_offs: [SignOff]) -> Bool {
-  (if found is some(signed) {
-    signed.lot == lot.id and lot.rating <= signed.up_to and sign_offs.has(signed)
-  })
-    and every signed in sign_offs {
-      if signed.lot == lot.id { found == signed }
-    }
+// The job is for one of the request's lots, and says what that lot's sign-off and preference say.
+spec fn is_job_for(job: Job, request: Request, sign_offs: [SignOff]) -> Bool {
+  request.lots.has(job.lot)
+    and job.lot.rating <= job.ceiling
+    and (job.ceiling == job.lot.rating or any signed in sign_offs { signed.lot == job.lot.id })
+    and (every signed in sign_offs {
+      if signed.lot == job.lot.id {
+        job.ceiling == signed.up_to and job.reference == signed.reference
+      }
+    })
+    and is_position_of(job.preferred_room, job.lot.preferred_slot, request.slots)
 }
 
-spec fn fits(room: Room, gap: Int, lot: Lot, ceiling: Degrees) -> Bool {
-  suits(room.setpoint, lot, ceiling) and has_space(room, gap, lot)
+spec fn fits(room: Room, gap: Int, job: Job) -> Bool {
+  suits(room.setpoint, job) and has_space(room, gap, job.lot)
 }
 
 // The room can take the lot's weight, and the gap has its dwell left once it's ready.
@@ -41,17 +45,17 @@ spec fn has_space(room: Room, gap: Int, lot: Lot) -> Bool {
     and max(room.gaps[gap].start, rules.ready_time(lot)) + lot.dwell <= room.gaps[gap].end
 }
 
-spec fn has_no_seat(rooms: [Room], lot: Lot, ceiling: Degrees) -> Bool {
+spec fn has_no_seat(rooms: [Room], job: Job) -> Bool {
   every room in rooms {
-    every gap in 0..room.gaps.size { not fits(room, gap, lot, ceiling) }
+    every gap in 0..room.gaps.size { not fits(room, gap, job) }
   }
 }
 
 // If the setpoint is above the lot's rating, the lot fits in none of the rooms that are cooler.
-spec fn is_least_heat(setpoint: Degrees, rooms: [Room], lot: Lot, ceiling: Degrees) -> Bool {
+spec fn is_least_heat(setpoint: Degrees, rooms: [Room], job: Job) -> Bool {
   every room in rooms {
     every gap in 0..room.gaps.size {
-      if fits(room, gap, lot, ceiling) { setpoint <= max(room.setpoint, lot.rating) }
+      if fits(room, gap, job) { setpoint <= max(room.setpoint, job.lot.rating) }
     }
   }
 }
@@ -62,32 +66,34 @@ spec fn delivery_in(gap: Window, lot: Lot) -> Int {
 
 // The lot fits in the seat, and in no earlier gap of that room. No seat takes less heat, and none
 // that takes as little is less late.
-spec fn is_least_cost(seat: Seat, rooms: [Room], lot: Lot, ceiling: Degrees) -> Bool {
+spec fn is_least_cost(seat: Seat, rooms: [Room], job: Job) -> Bool {
   seat.room < rooms.size
-    and fits(rooms[seat.room], seat.gap, lot, ceiling)
-    and (every gap in 0..seat.gap { not fits(rooms[seat.room], gap, lot, ceiling) })
-    and is_least_heat(rooms[seat.room].setpoint, rooms, lot, ceiling)
+    and fits(rooms[seat.room], seat.gap, job)
+    and (every gap in 0..seat.gap { not fits(rooms[seat.room], gap, job) })
+    and is_least_heat(rooms[seat.room].setpoint, rooms, job)
     and every room in rooms {
       every gap in 0..room.gaps.size {
-        if is_rival(room, gap, rooms[seat.room], lot, ceiling) {
-          delivery_in(rooms[seat.room].gaps[seat.gap], lot) <= delivery_in(room.gaps[gap], lot)
+        if is_rival(room, gap, rooms[seat.room], job) {
+          delivery_in(rooms[seat.room].gaps[seat.gap], job.lot)
+            <= delivery_in(room.gaps[gap], job.lot)
         }
       }
     }
 }
 
 // The lot fits in the gap, with no more heat above its rating than in the chosen room.
-spec fn is_rival(room: Room, gap: Int, chosen: Room, lot: Lot, ceiling: Degrees) -> Bool {
-  fits(room, gap, lot, ceiling) and room.setpoint <= max(chosen.setpoint, lot.rating)
+spec fn is_rival(room: Room, gap: Int, chosen: Room, job: Job) -> Bool {
+  fits(room, gap, job) and room.setpoint <= max(chosen.setpoint, job.lot.rating)
 }
 
 // The seat is one of least cost, and is in the preferred room unless every seat there costs more.
-spec fn is_choice(seat: Seat, rooms: [Room], lot: Lot, ceiling: Degrees, preferred: Size?) -> Bool {
-  is_least_cost(seat, rooms, lot, ceiling)
-    and if preferred is some(at) and at != seat.room {
+spec fn is_choice(seat: Seat, rooms: [Room], job: Job) -> Bool {
+  is_least_cost(seat, rooms, job)
+    and if job.preferred_room is some(at) and at != seat.room {
       at < rooms.size and every gap in 0..rooms[at].gaps.size {
-        if is_rival(rooms[at], gap, rooms[seat.room], lot, ceiling) {
-          delivery_in(rooms[seat.room].gaps[seat.gap], lot) < delivery_in(rooms[at].gaps[gap], lot)
+        if is_rival(rooms[at], gap, rooms[seat.room], job) {
+          delivery_in(rooms[seat.room].gaps[seat.gap], job.lot)
+            < delivery_in(rooms[at].gaps[gap], job.lot)
         }
       }
     }
@@ -100,43 +106,37 @@ spec fn is_position_of(found: Size?, id: Text?, slots: [Slot]) -> Bool {
     and every at, slot in slots { (found == at) == (id == slot.id) }
 }
 
-spec fn accepts(room: Room, lot: Lot, ceiling: Degrees) -> Bool {
-  suits(room.setpoint, lot, ceiling) and lot.weight <= room.grams_left
+spec fn accepts(room: Room, job: Job) -> Bool {
+  suits(room.setpoint, job) and job.lot.weight <= room.grams_left
 }
 
 // Whatever its ready time, the lot fits in a gap from that minute and from no later one. If there's
 // no such minute, it fits in no gap.
-spec fn is_latest_start(latest: Minute?, rooms: [Room], lot: Lot, ceiling: Degrees) -> Bool {
+spec fn is_latest_start(latest: Minute?, rooms: [Room], job: Job) -> Bool {
   (every room in rooms {
     every gap in room.gaps {
-      if accepts(room, lot, ceiling) and gap.start + lot.dwell <= gap.end {
-        latest is some(start) and gap.end <= start + lot.dwell
+      if accepts(room, job) and gap.start + job.lot.dwell <= gap.end {
+        latest is some(start) and gap.end <= start + job.lot.dwell
       }
     }
   })
     and if latest is some(start) {
       any room in rooms {
-        accepts(room, lot, ceiling)
-          and any gap in room.gaps { gap.start <= start and start + lot.dwell == gap.end }
+        accepts(room, job)
+          and any gap in room.gaps { gap.start <= start and start + job.lot.dwell == gap.end }
       }
     }
 }
 
-spec fn is_refusal_of(
-  refusal: Refusal,
-  zones: [Zone],
-  rooms: [Room],
-  lot: Lot,
-  ceiling: Degrees,
-) -> Bool {
-  refusal.lot == lot.id
-    and (if lot.ready is none {
+spec fn is_refusal_of(refusal: Refusal, zones: [Zone], rooms: [Room], job: Job) -> Bool {
+  refusal.lot == job.lot.id
+    and (if job.lot.ready is none {
       refusal.ready_by is none
     } else {
-      is_latest_start(refusal.ready_by, rooms, lot, ceiling)
+      is_latest_start(refusal.ready_by, rooms, job)
     })
     and if refusal.ready_by is none {
-      refusal.reason == why_refused(zones, rooms, lot, ceiling)
+      refusal.reason == why_refused(zones, rooms, job)
     } else {
       refusal.reason == :not_ready_in_time
     }
@@ -220,20 +220,17 @@ proof fn booking_is_safe(
   placements: [Placement],
   room: Room,
   seat: Seat,
-  lot: Lot,
-  sign_off: SignOff?,
+  job: Job,
   placed: Placement,
 ) {
-  require rules.is_valid_request(request),
-    request.lots.has(lot),
-    is_sign_off_for(sign_off, lot, sign_offs)
+  require rules.is_valid_request(request), is_job_for(job, request, sign_offs)
   require rules.is_safe(request, sign_offs, placements)
   require seat.room < request.slots.size,
     is_left_of(room, request.slots[seat.room], request, placements)
-  require fits(room, seat.gap, lot, ceiling_of(lot, sign_off))
-  require is_in_gap(placed, room.gaps[seat.gap], request.slots[seat.room], lot)
-  require placed.is_late == (placed.end > lot.due)
-  require placed.sign_off == if room.setpoint > lot.rating { sign_off?.reference } else { none }
+  require fits(room, seat.gap, job)
+  require is_in_gap(placed, room.gaps[seat.gap], request.slots[seat.room], job.lot)
+  require placed.is_late == (placed.end > job.lot.due)
+  require placed.sign_off == if room.setpoint > job.lot.rating { job.reference } else { none }
   claim rules.is_safe(request, sign_offs, placements + [placed])
 
   spec slot = request.slots[seat.room]
@@ -249,7 +246,7 @@ proof fn booking_is_safe(
     prove if first < placed.end { not rules.blocks(other, slot, first) }
   }
 
-  prove rules.weight_of(request.lots, placed.lot) == lot.weight
+  prove rules.weight_of(request.lots, placed.lot) == job.lot.weight
 }
 
 proof fn distinct_id_counts_once(lots: [Lot], id: Text) {
@@ -313,29 +310,28 @@ proof fn heat_is_needed(
   placements: [Placement],
   rooms: [Room],
   seat: Seat,
-  lot: Lot,
-  ceiling: Degrees,
+  job: Job,
   placed: Placement,
 ) {
   require rules.is_valid_request(request),
-    request.lots.has(lot),
+    request.lots.has(job.lot),
     are_left(rooms, request, placements)
   require rules.overheats_only_at_need(request, placements)
-  require seat.room < rooms.size, rooms[seat.room].setpoint <= ceiling
-  require is_least_heat(rooms[seat.room].setpoint, rooms, lot, ceiling)
-  require placed.lot == lot.id, placed.zone == request.slots[seat.room].zone
+  require seat.room < rooms.size, rooms[seat.room].setpoint <= job.ceiling
+  require is_least_heat(rooms[seat.room].setpoint, rooms, job)
+  require placed.lot == job.lot.id, placed.zone == request.slots[seat.room].zone
   claim rules.overheats_only_at_need(request, placements + [placed])
 
   spec setpoint = rooms[seat.room].setpoint
 
   prove every at, slot in request.slots {
-    if max(rooms[at].setpoint, lot.rating) < setpoint
-        and is_hot_enough(rooms[at].setpoint, lot)
-        and lot.weight <= rooms[at].grams_left {
-      rules.lacks_time_from(rules.ready_time(lot), placements, slot, lot)
+    if max(rooms[at].setpoint, job.lot.rating) < setpoint
+        and is_hot_enough(rooms[at].setpoint, job.lot)
+        and job.lot.weight <= rooms[at].grams_left {
+      rules.lacks_time_from(rules.ready_time(job.lot), placements, slot, job.lot)
     }
   } by {
-    short_gaps_lack_time(rooms[at], slot, request, placements, lot, rules.ready_time(lot))
+    short_gaps_lack_time(rooms[at], slot, request, placements, job.lot, rules.ready_time(job.lot))
   }
 }
 
@@ -364,42 +360,41 @@ proof fn seat_is_in_a_gap(
 // Each seat that the lot may have is in a gap that `choose_seat` compared with the one it chose.
 proof fn choice_is_honored(
   request: Request,
+  sign_offs: [SignOff],
   placements: [Placement],
   rooms: [Room],
   seat: Seat,
-  lot: Lot,
-  ceiling: Degrees,
-  preferred: Size?,
+  job: Job,
   placed: Placement,
 ) {
   require rules.is_valid_request(request),
-    request.lots.has(lot),
+    request.lots.has(job.lot),
     are_left(rooms, request, placements)
   require rules.takes_least_late_seats(request, placements)
   require rules.honors_preferences(request, placements)
-  require lot.rating <= ceiling, is_position_of(preferred, lot.preferred_slot, request.slots)
-  require is_choice(seat, rooms, lot, ceiling, preferred)
-  require is_in_gap(placed, rooms[seat.room].gaps[seat.gap], request.slots[seat.room], lot)
+  require is_job_for(job, request, sign_offs)
+  require is_choice(seat, rooms, job)
+  require is_in_gap(placed, rooms[seat.room].gaps[seat.gap], request.slots[seat.room], job.lot)
   claim rules.takes_least_late_seats(request, placements + [placed])
   claim rules.honors_preferences(request, placements + [placed])
 
-  spec hottest = max(lot.rating, rooms[seat.room].setpoint)
+  spec hottest = max(job.lot.rating, rooms[seat.room].setpoint)
 
   prove every at, slot in request.slots {
     every stay: Window {
-      if rules.is_seat(stay, slot, lot, hottest, request, placements) {
-        rules.minutes_late(placed.end, lot) <= rules.minutes_late(stay.end, lot)
-          and if lot.preferred_slot == slot.id {
+      if rules.is_seat(stay, slot, job.lot, hottest, request, placements) {
+        rules.minutes_late(placed.end, job.lot) <= rules.minutes_late(stay.end, job.lot)
+          and if job.lot.preferred_slot == slot.id {
             if placed.slot == slot.id {
               placed.start <= stay.start
             } else {
-              rules.minutes_late(placed.end, lot) < rules.minutes_late(stay.end, lot)
+              rules.minutes_late(placed.end, job.lot) < rules.minutes_late(stay.end, job.lot)
             }
           }
       }
     }
   } by {
-    seat_is_in_a_gap(rooms[at], slot, request, placements, lot, hottest, stay)
+    seat_is_in_a_gap(rooms[at], slot, request, placements, job.lot, hottest, stay)
   }
 }
 
@@ -408,28 +403,23 @@ proof fn short_gaps_leave_no_seat(
   sign_offs: [SignOff],
   placements: [Placement],
   rooms: [Room],
-  lot: Lot,
-  sign_off: SignOff?,
+  job: Job,
   earliest: Int,
 ) {
   require rules.is_valid_request(request), are_left(rooms, request, placements)
-  require is_sign_off_for(sign_off, lot, sign_offs)
+  require is_job_for(job, request, sign_offs)
   require every room in rooms {
     every gap in room.gaps {
-      if accepts(room, lot, ceiling_of(lot, sign_off)) {
-        gap.end - max(gap.start, earliest) < lot.dwell
-      }
+      if accepts(room, job) { gap.end - max(gap.start, earliest) < job.lot.dwell }
     }
   }
 
-  claim rules.has_no_seat_from(earliest, lot, request, sign_offs, placements)
+  claim rules.has_no_seat_from(earliest, job.lot, request, sign_offs, placements)
 
   prove every at, slot in request.slots {
-    if accepts(rooms[at], lot, ceiling_of(lot, sign_off)) {
-      rules.lacks_time_from(earliest, placements, slot, lot)
-    }
+    if accepts(rooms[at], job) { rules.lacks_time_from(earliest, placements, slot, job.lot) }
   } by {
-    short_gaps_lack_time(rooms[at], slot, request, placements, lot, earliest)
+    short_gaps_lack_time(rooms[at], slot, request, placements, job.lot, earliest)
   }
 }
 
@@ -438,29 +428,20 @@ proof fn refusal_is_true(
   sign_offs: [SignOff],
   placements: [Placement],
   rooms: [Room],
-  lot: Lot,
-  sign_off: SignOff?,
+  job: Job,
   refusal: Refusal,
 ) {
   require rules.is_valid_request(request), are_left(rooms, request, placements)
-  require is_sign_off_for(sign_off, lot, sign_offs)
-  require has_no_seat(rooms, lot, ceiling_of(lot, sign_off))
-  require is_refusal_of(refusal, request.zones, rooms, lot, ceiling_of(lot, sign_off))
-  claim rules.is_true_reason(refusal.reason, lot, request, sign_offs, placements)
+  require is_job_for(job, request, sign_offs)
+  require has_no_seat(rooms, job)
+  require is_refusal_of(refusal, request.zones, rooms, job)
+  claim rules.is_true_reason(refusal.reason, job.lot, request, sign_offs, placements)
 
   if refusal.ready_by is none {
     prove every at, slot in request.slots { rooms[at].grams_left <= slot.weight_limit }
-    short_gaps_leave_no_seat(request, sign_offs, placements, rooms, lot, sign_off, Int.min_value())
+    short_gaps_leave_no_seat(request, sign_offs, placements, rooms, job, Int.min_value())
   } else {
-    short_gaps_leave_no_seat(
-      request,
-      sign_offs,
-      placements,
-      rooms,
-      lot,
-      sign_off,
-      rules.ready_time(lot),
-    )
+    short_gaps_leave_no_seat(request, sign_offs, placements, rooms, job, rules.ready_time(job.lot))
   }
 }
 
@@ -484,19 +465,18 @@ proof fn refusal_is_exact(
   sign_offs: [SignOff],
   placements: [Placement],
   rooms: [Room],
-  lot: Lot,
-  sign_off: SignOff?,
+  job: Job,
   refusal: Refusal,
 ) {
   require rules.is_valid_request(request), are_left(rooms, request, placements)
-  require is_sign_off_for(sign_off, lot, sign_offs)
-  require has_no_seat(rooms, lot, ceiling_of(lot, sign_off))
-  require is_refusal_of(refusal, request.zones, rooms, lot, ceiling_of(lot, sign_off))
-  require rules.is_true_reason(refusal.reason, lot, request, sign_offs, placements)
-  claim rules.is_exact_refusal(refusal, lot, request, sign_offs, placements)
+  require is_job_for(job, request, sign_offs)
+  require has_no_seat(rooms, job)
+  require is_refusal_of(refusal, request.zones, rooms, job)
+  require rules.is_true_reason(refusal.reason, job.lot, request, sign_offs, placements)
+  claim rules.is_exact_refusal(refusal, job.lot, request, sign_offs, placements)
 
   if refusal.ready_by is some(latest) {
-    short_gaps_leave_no_seat(request, sign_offs, placements, rooms, lot, sign_off, latest + 1)
+    short_gaps_leave_no_seat(request, sign_offs, placements, rooms, job, latest + 1)
   }
 }
 
