@@ -64,11 +64,13 @@ spec fn delivery_in(gap: Window, lot: Lot) -> Int {
   max(earliest_start(gap, lot) + lot.dwell, lot.due)
 }
 
-// The lot fits in the seat, and in no earlier gap of that room. No seat takes less heat, and none
-// that takes as little is less late.
+// The lot fits in the seat at the cost that it gives, and in no earlier gap of that room. No seat
+// takes less heat, and none that takes as little is less late.
 spec fn is_least_cost(seat: Seat, rooms: [Room], job: Job) -> Bool {
   seat.room < rooms.size
     and fits(rooms[seat.room], seat.gap, job)
+    and seat.rank.cost.heat == max(rooms[seat.room].setpoint, job.lot.rating)
+    and seat.rank.cost.delivery == delivery_in(rooms[seat.room].gaps[seat.gap], job.lot)
     and (every gap in 0..seat.gap { not fits(rooms[seat.room], gap, job) })
     and is_least_heat(rooms[seat.room].setpoint, rooms, job)
     and every room in rooms {
@@ -106,23 +108,19 @@ spec fn is_position_of(found: Size?, id: Text?, slots: [Slot]) -> Bool {
     and every at, slot in slots { (found == at) == (id == slot.id) }
 }
 
-spec fn accepts(room: Room, job: Job) -> Bool {
-  suits(room.setpoint, job) and job.lot.weight <= room.grams_left
-}
-
 // Whatever its ready time, the lot fits in a gap from that minute and from no later one. If there's
 // no such minute, it fits in no gap.
 spec fn is_latest_start(latest: Minute?, rooms: [Room], job: Job) -> Bool {
   (every room in rooms {
     every gap in room.gaps {
-      if accepts(room, job) and gap.start + job.lot.dwell <= gap.end {
+      if room.accepts(job) and gap.start + job.lot.dwell <= gap.end {
         latest is some(start) and gap.end <= start + job.lot.dwell
       }
     }
   })
     and if latest is some(start) {
       any room in rooms {
-        accepts(room, job)
+        room.accepts(job)
           and any gap in room.gaps { gap.start <= start and start + job.lot.dwell == gap.end }
       }
     }
@@ -410,14 +408,14 @@ proof fn short_gaps_leave_no_seat(
   require is_job_for(job, request, sign_offs)
   require every room in rooms {
     every gap in room.gaps {
-      if accepts(room, job) { gap.end - max(gap.start, earliest) < job.lot.dwell }
+      if room.accepts(job) { gap.end - max(gap.start, earliest) < job.lot.dwell }
     }
   }
 
   claim rules.has_no_seat_from(earliest, job.lot, request, sign_offs, placements)
 
   prove every at, slot in request.slots {
-    if accepts(rooms[at], job) { rules.lacks_time_from(earliest, placements, slot, job.lot) }
+    if rooms[at].accepts(job) { rules.lacks_time_from(earliest, placements, slot, job.lot) }
   } by {
     short_gaps_lack_time(rooms[at], slot, request, placements, job.lot, earliest)
   }
