@@ -1,7 +1,9 @@
-// Seats lots one at a time, each in the best place that the earlier ones have left.
+// Seats lots one at a time, each in the best place that the earlier ones have left. The inner
+// claims' terms and the lemmas are in proofs/seating.stet.
 //
-// Keep our ordinary functions out of each `proved require`, and out of the spec functions that it
-// calls. An importer may only assume that they return, and then can't rule out a panic here.
+// Keep ordinary functions, even a Map's `values`, out of each `proved require`, and out of the spec
+// functions that it calls. An importer may only assume that they return, and then can't rule out a
+// panic here. Only test/no_panics.sh would notice.
 
 import ../ovenslots {
   Degrees, Grams, Lot, Minute, Placement, Plan, Reason, Refusal, Request, SignOff, Slot, Window,
@@ -9,6 +11,7 @@ import ../ovenslots {
 }
 import ../rules
 import ./free_time
+import ./validation
 
 part proofs/seating
 
@@ -27,35 +30,13 @@ type Job {
 // A place where a lot fits, as positions in the list of rooms and in that room's gaps.
 type Seat { room: Size, gap: Size, rank: Rank }
 
-// Of two seats, a lot with no preference takes the one with the lower rank. The fields are compared
-// in order.
-type Rank {
-  cost: Cost,
-  // Taking the hottest zone leaves the cool ones for the lots that can go nowhere else. This is the
-  // setpoint negated, which for the least Int needs a wider type.
-  coolness: i128,
-  end: Minute,
-  // Taking the tightest fit leaves the strong slots for the heavy lots.
-  grams_left: Int,
-}
-
-// What a seat costs the lot itself. A preference only chooses among the seats that cost least.
-type Cost {
-  // All the seats within the rating tie here, so nothing is worth a degree above it.
-  heat: Degrees,
-  // All the seats that finish on time tie here.
-  delivery: Minute,
-}
-
-Rank is Ordered
-Cost is Ordered
-
+// Gives each lot its turn, at which it takes a seat or is refused. No seated lot is moved
+// afterward.
 pub fn seat_lots(request: Request, sign_off_by_lot: Map<Text, SignOff>) -> Plan {
   spec sign_offs = sign_off_by_lot.values()
 
-  proved require rules.is_valid_request(request)
-  proved require every id, sign_off in sign_off_by_lot { sign_off.lot == id }
-  proved require every lot in request.lots { not rules.is_signed_below_rating(lot, sign_offs) }
+  proved require rules.is_valid_request(request),
+    validation.is_checked(sign_off_by_lot, request.lots)
   claim rules.is_safe(request, sign_offs, result.placements)
   claim rules.overheats_only_at_need(request, result.placements)
   claim rules.takes_least_late_seats(request, result.placements)
@@ -67,64 +48,34 @@ pub fn seat_lots(request: Request, sign_off_by_lot: Map<Text, SignOff>) -> Plan 
   room_by_slot = positions_by_id(request.slots)
   var rooms = empty_rooms(request)
   var plan = Plan { placements: [], refusals: [] }
-  queue = request.lots.sorted_by(each => each.due)
-  proof queue_is_in_turn(request.lots, queue)
+  queue = in_turn(request.lots)
   for at, lot in queue {
-    // The rooms track what the plan has left.
     invariant are_left(rooms, request, plan.placements)
+    invariant keeps_rules(plan, request, sign_offs)
+    invariant has_served(plan, queue, at, request.lots)
 
-    // So a seat that fits its room is a safe one.
-    invariant rules.is_safe(request, sign_offs, plan.placements)
-
-    // Each lot takes the least heat that the rooms offer at its turn, then the least lateness, and
-    // then its preferred slot.
-    invariant rules.overheats_only_at_need(request, plan.placements)
-    invariant rules.takes_least_late_seats(request, plan.placements)
-    invariant rules.honors_preferences(request, plan.placements)
-
-    // The queue is sorted, so each lot is due no earlier than those that the plan already lists.
-    invariant rules.is_in_due_order(request.lots, plan)
-    invariant every later in queue[at..] { is_all_due_by(later.due, request.lots, plan) }
-    invariant every id: Text {
-      rules.times_listed(plan, id) == queue[..at].count(each => each.id == id)
-    }
-
-    // The sort is stable too, so the plan so far is just what the lots ahead of this one have
-    // taken.
-    invariant every later in queue[at..] { is_all_ahead_of(later.id, request.lots, plan) }
-    invariant rules.refuses_exactly(request, sign_offs, plan)
-
-    prove rules.due_of(request.lots, lot.id) == lot.due
     job = job_for(lot, sign_off_by_lot, room_by_slot)
-    prove is_job_for(job, request, sign_offs)
+    spec turn = Turn { request, sign_offs, plan, rooms, job }
     if choose_seat(rooms, job) is some(seat) {
-      spec before = rooms
       placed = rooms[seat.room].book(seat.gap, request.slots[seat.room], job)
-      proof booking_keeps_rooms(request, plan.placements, before, rooms, seat, lot, placed)
-      proof booking_is_safe(
-        request,
-        sign_offs,
-        plan.placements,
-        before[seat.room],
-        seat,
-        job,
-        placed,
-      )
-      proof heat_is_needed(request, plan.placements, before, seat, job, placed)
-      proof choice_is_honored(request, sign_offs, plan.placements, before, seat, job, placed)
-      proof refusals_stay_exact(request, sign_offs, plan, placed)
+      proof turn.booking_keeps_rules(seat, placed, rooms)
       plan.placements.push(placed)
     } else {
       refusal = refuse(request.zones, rooms, job)
-      proof refusal_is_true(request, sign_offs, plan.placements, rooms, job, refusal)
-      proof refusal_is_exact(request, sign_offs, plan.placements, rooms, job, refusal)
-      proof all_are_ahead(request.lots, plan.placements, lot.id)
+      proof turn.refusing_keeps_rules(refusal)
       plan.refusals.push(refusal)
     }
   }
 
-  proof each_id_is_queued_once(request.lots, queue)
   plan
+}
+
+// The sort is stable, so lots that are due at the same minute stay in the request's order.
+fn in_turn(lots: [Lot]) -> List<Lot> {
+  proved require rules.are_distinct(lots.map(lot => lot.id))
+  claim is_queue_of(result, lots) by { sorting_makes_a_queue(result, lots) }
+
+  lots.sorted_by(lot => lot.due)
 }
 
 fn job_for(lot: Lot, sign_off_by_lot: Map<Text, SignOff>, room_by_slot: Map<Text, Size>) -> Job {
@@ -180,17 +131,34 @@ fn earliest_seat(room: Room, at: Size, job: Job) -> Seat? {
   Seat { room: at, gap, rank }
 }
 
+// Of two seats, a lot with no preference takes the one with the lower rank. The fields are compared
+// in order.
+type Rank {
+  cost: Cost,
+  // Taking the hottest zone leaves the cool ones for the lots that can go nowhere else. This is the
+  // setpoint negated, which for the least Int needs a wider type.
+  coolness: i128,
+  end: Minute,
+  // Taking the tightest fit leaves the strong slots for the heavy lots.
+  grams_left: Int,
+}
+
+// What a seat costs the lot itself. A preference only chooses among the seats that cost least.
+type Cost {
+  // All the seats within the rating tie here, so nothing is worth a degree above it.
+  heat: Degrees,
+  // All the seats that finish on time tie here.
+  delivery: Minute,
+}
+
+Rank is Ordered
+Cost is Ordered
+
 // Puts the lot in a gap as early as it can go, and takes what it uses up out of the room.
 fn Room.book(edit self, gap: Size, slot: Slot, job: Job) -> Placement {
   proved require has_space(self, gap, job.lot), free_time.are_apart(@gaps)
-  claim is_in_gap(result, (old @gaps)[gap], slot, job.lot)
-  claim result.sign_off == if old @setpoint > job.lot.rating { job.reference } else { none }
-  claim @grams_left == old @grams_left - if slot.changeover is none { job.lot.weight } else { 0 }
-  claim free_time.are_apart(@gaps)
-  claim every minute: Int {
-    rules.covers(@gaps, minute)
-      == (rules.covers(old @gaps, minute) and not rules.blocks(result, slot, minute))
-  }
+  claim is_in_gap(result, old self, gap, slot, job)
+  claim is_used_up(old self, self, result, slot, job.lot)
 
   lot = job.lot
   start = earliest_start(@gaps[gap], lot)

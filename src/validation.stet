@@ -27,13 +27,20 @@ pub fn check_request(request: Request) {
   }
 }
 
+// Each sign-off is under its lot's id, and allows at least that lot's rating.
+pub spec fn is_checked(by_lot: Map<Text, SignOff>, lots: [Lot]) -> Bool {
+  every id, sign_off in by_lot {
+    sign_off.lot == id and every lot in lots {
+      if lot.id == id { lot.rating <= sign_off.up_to }
+    }
+  }
+}
+
 // Returns the sign-offs by their lots' ids.
 pub fn check_sign_offs(sign_offs: [SignOff], lots: [Lot]) -> Map<Text, SignOff> {
   claim succeeds == rules.are_valid_sign_offs(sign_offs, lots)
   claim if succeeds { result.values() == sign_offs }
-  claim if succeeds {
-    every id, sign_off in result { sign_off.lot == id }
-  }
+  claim if succeeds { is_checked(result, lots) }
 
   signed_ids = sign_offs.map(sign_off => sign_off.lot)
   if first_repeat(signed_ids) is some(id) { fail RequestError.duplicate_sign_off(id) }

@@ -2,6 +2,8 @@
 
 part of seating
 
+// What the planner's functions claim
+
 // The room is exactly what the placements have left of the slot.
 spec fn is_left_of(room: Room, slot: Slot, request: Request, placements: [Placement]) -> Bool {
   opaque
@@ -140,9 +142,42 @@ spec fn is_refusal_of(refusal: Refusal, zones: [Zone], rooms: [Room], job: Job) 
     }
 }
 
-spec fn is_all_due_by(minute: Minute, lots: [Lot], plan: Plan) -> Bool {
-  (every placed in plan.placements { rules.due_of(lots, placed.lot) <= minute })
-    and every refusal in plan.refusals { rules.due_of(lots, refusal.lot) <= minute }
+// The placement puts the lot in the room's gap as early as it's ready, and says so truly.
+spec fn is_in_gap(placed: Placement, room: Room, gap: Int, slot: Slot, job: Job) -> Bool {
+  0 <= gap < room.gaps.size
+    and placed.lot == job.lot.id
+    and placed.slot == slot.id
+    and placed.zone == slot.zone
+    and placed.start == earliest_start(room.gaps[gap], job.lot)
+    and placed.end == placed.start + job.lot.dwell
+    and placed.end <= room.gaps[gap].end
+    and placed.is_late == (placed.end > job.lot.due)
+    and placed.sign_off == if room.setpoint > job.lot.rating { job.reference } else { none }
+}
+
+// The room has lost just the weight and the minutes that the lot's placement uses up.
+spec fn is_used_up(before: Room, after: Room, placed: Placement, slot: Slot, lot: Lot) -> Bool {
+  after.setpoint == before.setpoint
+    and after.grams_left
+      == before.grams_left - (if slot.changeover is none { lot.weight } else { 0 })
+    and free_time.are_apart(after.gaps)
+    and every minute: Int {
+      rules.covers(after.gaps, minute)
+        == (rules.covers(before.gaps, minute) and not rules.blocks(placed, slot, minute))
+    }
+}
+
+// The order of turns
+
+// The queue has each lot once, in the order of their turns.
+spec fn is_queue_of(queue: [Lot], lots: [Lot]) -> Bool {
+  (every lot in queue { lots.has(lot) and rules.due_of(lots, lot.id) == lot.due })
+    and (every j in 0..queue.size {
+      every i in 0..j { rules.goes_before(lots, queue[i].id, queue[j].id) }
+    })
+    and every id: Text {
+      queue.count(lot => lot.id == id) == if lots.any(lot => lot.id == id) { 1 } else { 0 }
+    }
 }
 
 spec fn is_all_ahead_of(id: Text, lots: [Lot], plan: Plan) -> Bool {
@@ -150,14 +185,110 @@ spec fn is_all_ahead_of(id: Text, lots: [Lot], plan: Plan) -> Bool {
     and every refusal in plan.refusals { rules.goes_before(lots, refusal.lot, id) }
 }
 
-// The placement puts the lot in the slot, inside the gap and once it's ready.
-spec fn is_in_gap(placed: Placement, gap: Window, slot: Slot, lot: Lot) -> Bool {
-  placed.lot == lot.id
-    and placed.slot == slot.id
-    and placed.zone == slot.zone
-    and placed.start == earliest_start(gap, lot)
-    and placed.end == placed.start + lot.dwell
-    and placed.end <= gap.end
+// The plan lists just the queue's first `count` lots, which are ahead of all the others.
+spec fn has_served(plan: Plan, queue: [Lot], count: Int, lots: [Lot]) -> Bool {
+  0 <= count <= queue.size
+    and rules.is_in_due_order(lots, plan)
+    and (every later in queue[count..] { is_all_ahead_of(later.id, lots, plan) })
+    and every id: Text {
+      rules.times_listed(plan, id) == queue[..count].count(lot => lot.id == id)
+    }
+}
+
+proof fn sorting_makes_a_queue(queue: [Lot], lots: [Lot]) {
+  require rules.are_distinct(lots.map(lot => lot.id)), is_permutation(queue, lots)
+  require queue.sorted((a, b) => a.due < b.due), keeps_ties(queue, lots, (a, b) => a.due < b.due)
+  claim is_queue_of(queue, lots)
+
+  prove every j in 0..queue.size {
+    every i in 0..j { rules.goes_before(lots, queue[i].id, queue[j].id) }
+  } by {
+    tied_items_kept_order(queue, lots, i, j, (a, b) => a.due < b.due)
+  }
+
+  prove every id: Text {
+    queue.count(lot => lot.id == id) == if lots.any(lot => lot.id == id) { 1 } else { 0 }
+  } by {
+    distinct_id_counts_once(lots, id)
+  }
+}
+
+proof fn distinct_id_counts_once(lots: [Lot], id: Text) {
+  require every i in 0..lots.size {
+    every j in 0..i { lots[i].id != lots[j].id }
+  }
+
+  claim lots.count(lot => lot.id == id) == if lots.any(lot => lot.id == id) { 1 } else { 0 }
+
+  if lots.size > 0 { distinct_id_counts_once(lots[..lots.size - 1], id) }
+}
+
+// One lot's turn
+
+// The plan so far keeps every rule on where lots go and why they're refused.
+spec fn keeps_rules(plan: Plan, request: Request, sign_offs: [SignOff]) -> Bool {
+  are_well_placed(plan.placements, request, sign_offs)
+    and rules.refuses_exactly(request, sign_offs, plan)
+}
+
+spec fn are_well_placed(placements: [Placement], request: Request, sign_offs: [SignOff]) -> Bool {
+  opaque
+
+  rules.is_safe(request, sign_offs, placements)
+    and rules.overheats_only_at_need(request, placements)
+    and rules.takes_least_late_seats(request, placements)
+    and rules.honors_preferences(request, placements)
+}
+
+// How things stand as a lot's turn begins.
+spec data Turn { request: Request, sign_offs: [SignOff], plan: Plan, rooms: [Room], job: Job }
+
+// The rooms and the job say what the request, the sign-offs and the plan so far say.
+spec fn Turn.is_faithful(self) -> Bool {
+  rules.is_valid_request(@request)
+    and are_left(@rooms, @request, @plan.placements)
+    and is_job_for(@job, @request, @sign_offs)
+}
+
+// The placement is in the seat that `choose_seat` picks at this turn.
+spec fn Turn.is_chosen(self, seat: Seat, placed: Placement) -> Bool {
+  @is_faithful()
+    and is_choice(seat, @rooms, @job)
+    and is_in_gap(placed, @rooms[seat.room], seat.gap, @request.slots[seat.room], @job)
+}
+
+// Booking a seat
+
+proof fn Turn.booking_keeps_rules(self, seat: Seat, placed: Placement, after: [Room]) {
+  require @is_chosen(seat, placed), are_well_placed(@plan.placements, @request, @sign_offs)
+  require is_all_ahead_of(@job.lot.id, @request.lots, @plan)
+  require after.size == @rooms.size,
+    every at in 0..@rooms.size { at == seat.room or after[at] == @rooms[at] }
+  require is_used_up(
+    @rooms[seat.room],
+    after[seat.room],
+    placed,
+    @request.slots[seat.room],
+    @job.lot,
+  )
+  claim are_left(after, @request, @plan.placements + [placed])
+  claim are_well_placed(@plan.placements + [placed], @request, @sign_offs)
+
+  // The placement comes after the turn of each lot that's been refused, so it changes no refusal.
+  claim every refusal in @plan.refusals {
+    rules.those_ahead_of(refusal.lot, @request.lots, @plan.placements + [placed])
+      == rules.those_ahead_of(refusal.lot, @request.lots, @plan.placements)
+  }
+
+  prove every at, slot in @request.slots {
+    is_left_of(after[at], slot, @request, @plan.placements + [placed])
+  } by {
+    placing_adds_to_one_slot(@request, @plan.placements, @job.lot, placed, slot)
+  }
+
+  @booking_is_safe(seat, placed)
+  @heat_is_needed(seat, placed)
+  @no_seat_is_better(seat, placed)
 }
 
 proof fn placing_adds_to_one_slot(
@@ -177,65 +308,15 @@ proof fn placing_adds_to_one_slot(
   }
 }
 
-proof fn booking_keeps_rooms(
-  request: Request,
-  placements: [Placement],
-  before: [Room],
-  after: [Room],
-  seat: Seat,
-  lot: Lot,
-  placed: Placement,
-) {
-  require rules.is_valid_request(request),
-    request.lots.has(lot),
-    are_left(before, request, placements)
-  require seat.room < before.size, after.size == before.size
-  require every at in 0..before.size { at == seat.room or after[at] == before[at] }
-  require after[seat.room].setpoint == before[seat.room].setpoint
-  require after[seat.room].grams_left
-    == before[seat.room].grams_left
-      - if request.slots[seat.room].changeover is none { lot.weight } else { 0 }
-  require free_time.are_apart(after[seat.room].gaps)
-  require every minute: Int {
-    rules.covers(after[seat.room].gaps, minute)
-      == (rules.covers(before[seat.room].gaps, minute)
-        and not rules.blocks(placed, request.slots[seat.room], minute))
-  }
+proof fn Turn.booking_is_safe(self, seat: Seat, placed: Placement) {
+  require @is_chosen(seat, placed), rules.is_safe(@request, @sign_offs, @plan.placements)
+  claim rules.is_safe(@request, @sign_offs, @plan.placements + [placed])
 
-  require placed.lot == lot.id, placed.slot == request.slots[seat.room].id
-  claim are_left(after, request, placements + [placed])
-
-  prove every at, slot in request.slots {
-    is_left_of(after[at], slot, request, placements + [placed])
-  } by {
-    placing_adds_to_one_slot(request, placements, lot, placed, slot)
-  }
-}
-
-proof fn booking_is_safe(
-  request: Request,
-  sign_offs: [SignOff],
-  placements: [Placement],
-  room: Room,
-  seat: Seat,
-  job: Job,
-  placed: Placement,
-) {
-  require rules.is_valid_request(request), is_job_for(job, request, sign_offs)
-  require rules.is_safe(request, sign_offs, placements)
-  require seat.room < request.slots.size,
-    is_left_of(room, request.slots[seat.room], request, placements)
-  require fits(room, seat.gap, job)
-  require is_in_gap(placed, room.gaps[seat.gap], request.slots[seat.room], job.lot)
-  require placed.is_late == (placed.end > job.lot.due)
-  require placed.sign_off == if room.setpoint > job.lot.rating { job.reference } else { none }
-  claim rules.is_safe(request, sign_offs, placements + [placed])
-
-  spec slot = request.slots[seat.room]
+  spec slot = @request.slots[seat.room]
   spec margin = slot.changeover else 0
 
   // If another lot were too close, it would block one of this lot's minutes, which are all open.
-  prove every other in placements {
+  prove every other in @plan.placements {
     if other.slot == slot.id {
       other.end + margin <= placed.start or placed.end + margin <= other.start
     }
@@ -244,27 +325,76 @@ proof fn booking_is_safe(
     prove if first < placed.end { not rules.blocks(other, slot, first) }
   }
 
-  prove rules.weight_of(request.lots, placed.lot) == job.lot.weight
+  prove rules.weight_of(@request.lots, placed.lot) == @job.lot.weight
 }
 
-proof fn distinct_id_counts_once(lots: [Lot], id: Text) {
-  require every i in 0..lots.size {
-    every j in 0..i { lots[i].id != lots[j].id }
-  }
+// A cooler room that's hot enough suits the lot too, so it was passed over for its weight or its
+// time.
+proof fn Turn.heat_is_needed(self, seat: Seat, placed: Placement) {
+  require @is_chosen(seat, placed)
+  claim rules.needs_its_heat(@request, @plan.placements, placed)
 
-  claim lots.count(lot => lot.id == id) == if lots.any(lot => lot.id == id) { 1 } else { 0 }
+  spec ready = rules.ready_time(@job.lot)
 
-  if lots.size > 0 { distinct_id_counts_once(lots[..lots.size - 1], id) }
-}
-
-proof fn each_id_is_queued_once(lots: [Lot], queue: [Lot]) {
-  require rules.are_distinct(lots.map(lot => lot.id)), is_permutation(queue, lots)
-  claim every id: Text {
-    queue.count(lot => lot.id == id) == if lots.any(lot => lot.id == id) { 1 } else { 0 }
+  prove every at, slot in @request.slots {
+    if max(@rooms[at].setpoint, @job.lot.rating) < @rooms[seat.room].setpoint
+        and @rooms[at].accepts(@job) {
+      rules.lacks_time_from(ready, @plan.placements, slot, @job.lot)
+    }
   } by {
-    distinct_id_counts_once(lots, id)
+    @short_gaps_lack_time(at, ready)
   }
 }
+
+// Each seat that the lot may have is in a gap that `choose_seat` compared with the one it chose.
+proof fn Turn.no_seat_is_better(self, seat: Seat, placed: Placement) {
+  require @is_chosen(seat, placed)
+  claim rules.is_least_late(@request, @plan.placements, placed)
+  claim rules.heeds_preference(@request, @plan.placements, placed)
+
+  spec hottest = max(@job.lot.rating, @rooms[seat.room].setpoint)
+
+  prove every at, slot in @request.slots {
+    every stay: Window {
+      if rules.is_seat(stay, slot, @job.lot, hottest, @request, @plan.placements) {
+        any gap in 0..@rooms[at].gaps.size {
+          is_rival(@rooms[at], gap, @rooms[seat.room], @job)
+            and earliest_start(@rooms[at].gaps[gap], @job.lot) <= stay.start
+        }
+      }
+    }
+  } by {
+    @seat_is_in_a_gap(at, hottest, stay)
+  }
+}
+
+// Refusing a lot
+
+proof fn Turn.refusing_keeps_rules(self, refusal: Refusal) {
+  require @is_faithful(), is_all_ahead_of(@job.lot.id, @request.lots, @plan)
+  require has_no_seat(@rooms, @job), is_refusal_of(refusal, @request.zones, @rooms, @job)
+  claim rules.those_ahead_of(@job.lot.id, @request.lots, @plan.placements) == @plan.placements
+  claim rules.is_exact_refusal(refusal, @job.lot, @request, @sign_offs, @plan.placements)
+
+  @reason_is_true(refusal)
+  if refusal.ready_by is some(latest) { @short_gaps_leave_no_seat(latest + 1) }
+}
+
+proof fn Turn.reason_is_true(self, refusal: Refusal) {
+  require @is_faithful(),
+    has_no_seat(@rooms, @job),
+    is_refusal_of(refusal, @request.zones, @rooms, @job)
+  claim rules.is_true_reason(refusal.reason, @job.lot, @request, @sign_offs, @plan.placements)
+
+  if refusal.ready_by is none {
+    prove every at, slot in @request.slots { @rooms[at].grams_left <= slot.weight_limit }
+    @short_gaps_leave_no_seat(Int.min_value())
+  } else {
+    @short_gaps_leave_no_seat(rules.ready_time(@job.lot))
+  }
+}
+
+// From a room's gaps to its slot's minutes
 
 // Gaps don't touch, so a stay that's inside none of them runs off the end of the one that it
 // starts in.
@@ -280,224 +410,52 @@ proof fn short_gaps_hold_no_stay(gaps: [Window], stay: Window) {
   }
 }
 
-proof fn short_gaps_lack_time(
-  room: Room,
-  slot: Slot,
-  request: Request,
-  placements: [Placement],
-  lot: Lot,
-  earliest: Int,
-) {
-  require is_left_of(room, slot, request, placements)
-  require every gap in room.gaps { gap.end - max(gap.start, earliest) < lot.dwell }
-  claim rules.lacks_time_from(earliest, placements, slot, lot)
+proof fn Turn.short_gaps_lack_time(self, at: Int, earliest: Int) {
+  require @is_faithful(), 0 <= at < @rooms.size
+  require every gap in @rooms[at].gaps { gap.end - max(gap.start, earliest) < @job.lot.dwell }
+  claim rules.lacks_time_from(earliest, @plan.placements, @request.slots[at], @job.lot)
 
   prove every stay: Window {
-    if stay.start >= earliest and stay.end - stay.start == lot.dwell {
-      any minute in stay.start..stay.end { not rules.is_open(placements, slot, minute) }
+    if stay.start >= earliest and stay.end - stay.start == @job.lot.dwell {
+      any minute in stay.start..stay.end {
+        not rules.is_open(@plan.placements, @request.slots[at], minute)
+      }
     }
   } by {
-    short_gaps_hold_no_stay(room.gaps, stay)
+    short_gaps_hold_no_stay(@rooms[at].gaps, stay)
   }
 }
 
-// A cooler room that's hot enough suits the lot too, so it was passed over for its weight or its
-// time.
-proof fn heat_is_needed(
-  request: Request,
-  placements: [Placement],
-  rooms: [Room],
-  seat: Seat,
-  job: Job,
-  placed: Placement,
-) {
-  require rules.is_valid_request(request),
-    request.lots.has(job.lot),
-    are_left(rooms, request, placements)
-  require rules.overheats_only_at_need(request, placements)
-  require seat.room < rooms.size, rooms[seat.room].setpoint <= job.ceiling
-  require is_least_heat(rooms[seat.room].setpoint, rooms, job)
-  require placed.lot == job.lot.id, placed.zone == request.slots[seat.room].zone
-  claim rules.overheats_only_at_need(request, placements + [placed])
+proof fn Turn.short_gaps_leave_no_seat(self, earliest: Int) {
+  require @is_faithful()
+  require every room in @rooms {
+    every gap in room.gaps {
+      if room.accepts(@job) { gap.end - max(gap.start, earliest) < @job.lot.dwell }
+    }
+  }
 
-  spec setpoint = rooms[seat.room].setpoint
+  claim rules.has_no_seat_from(earliest, @job.lot, @request, @sign_offs, @plan.placements)
 
-  prove every at, slot in request.slots {
-    if max(rooms[at].setpoint, job.lot.rating) < setpoint
-        and is_hot_enough(rooms[at].setpoint, job.lot)
-        and job.lot.weight <= rooms[at].grams_left {
-      rules.lacks_time_from(rules.ready_time(job.lot), placements, slot, job.lot)
+  prove every at, slot in @request.slots {
+    if @rooms[at].accepts(@job) {
+      rules.lacks_time_from(earliest, @plan.placements, slot, @job.lot)
     }
   } by {
-    short_gaps_lack_time(rooms[at], slot, request, placements, job.lot, rules.ready_time(job.lot))
+    @short_gaps_lack_time(at, earliest)
   }
 }
 
 // A stay whose minutes are all open is inside one gap, where the lot could start no later.
-proof fn seat_is_in_a_gap(
-  room: Room,
-  slot: Slot,
-  request: Request,
-  placements: [Placement],
-  lot: Lot,
-  hottest: Int,
-  stay: Window,
-) {
-  require is_left_of(room, slot, request, placements)
-  require rules.is_seat(stay, slot, lot, hottest, request, placements)
-  claim is_hot_enough(room.setpoint, lot), room.setpoint <= hottest, lot.weight <= room.grams_left
-  claim any gap in room.gaps {
-    earliest_start(gap, lot) <= stay.start and stay.end <= gap.end
+proof fn Turn.seat_is_in_a_gap(self, at: Int, hottest: Int, stay: Window) {
+  require @is_faithful(), 0 <= at < @rooms.size
+  require rules.is_seat(stay, @request.slots[at], @job.lot, hottest, @request, @plan.placements)
+  claim is_hot_enough(@rooms[at].setpoint, @job.lot), @rooms[at].setpoint <= hottest
+  claim @job.lot.weight <= @rooms[at].grams_left
+  claim any gap in @rooms[at].gaps {
+    earliest_start(gap, @job.lot) <= stay.start and stay.end <= gap.end
   }
 
-  if every gap in room.gaps { stay.start < gap.start or gap.end < stay.end } {
-    short_gaps_hold_no_stay(room.gaps, stay)
-  }
-}
-
-// Each seat that the lot may have is in a gap that `choose_seat` compared with the one it chose.
-proof fn choice_is_honored(
-  request: Request,
-  sign_offs: [SignOff],
-  placements: [Placement],
-  rooms: [Room],
-  seat: Seat,
-  job: Job,
-  placed: Placement,
-) {
-  require rules.is_valid_request(request),
-    request.lots.has(job.lot),
-    are_left(rooms, request, placements)
-  require rules.takes_least_late_seats(request, placements)
-  require rules.honors_preferences(request, placements)
-  require is_job_for(job, request, sign_offs)
-  require is_choice(seat, rooms, job)
-  require is_in_gap(placed, rooms[seat.room].gaps[seat.gap], request.slots[seat.room], job.lot)
-  claim rules.takes_least_late_seats(request, placements + [placed])
-  claim rules.honors_preferences(request, placements + [placed])
-
-  spec hottest = max(job.lot.rating, rooms[seat.room].setpoint)
-
-  prove every at, slot in request.slots {
-    every stay: Window {
-      if rules.is_seat(stay, slot, job.lot, hottest, request, placements) {
-        rules.minutes_late(placed.end, job.lot) <= rules.minutes_late(stay.end, job.lot)
-          and if job.lot.preferred_slot == slot.id {
-            if placed.slot == slot.id {
-              placed.start <= stay.start
-            } else {
-              rules.minutes_late(placed.end, job.lot) < rules.minutes_late(stay.end, job.lot)
-            }
-          }
-      }
-    }
-  } by {
-    seat_is_in_a_gap(rooms[at], slot, request, placements, job.lot, hottest, stay)
-  }
-}
-
-proof fn short_gaps_leave_no_seat(
-  request: Request,
-  sign_offs: [SignOff],
-  placements: [Placement],
-  rooms: [Room],
-  job: Job,
-  earliest: Int,
-) {
-  require rules.is_valid_request(request), are_left(rooms, request, placements)
-  require is_job_for(job, request, sign_offs)
-  require every room in rooms {
-    every gap in room.gaps {
-      if room.accepts(job) { gap.end - max(gap.start, earliest) < job.lot.dwell }
-    }
-  }
-
-  claim rules.has_no_seat_from(earliest, job.lot, request, sign_offs, placements)
-
-  prove every at, slot in request.slots {
-    if rooms[at].accepts(job) { rules.lacks_time_from(earliest, placements, slot, job.lot) }
-  } by {
-    short_gaps_lack_time(rooms[at], slot, request, placements, job.lot, earliest)
-  }
-}
-
-proof fn refusal_is_true(
-  request: Request,
-  sign_offs: [SignOff],
-  placements: [Placement],
-  rooms: [Room],
-  job: Job,
-  refusal: Refusal,
-) {
-  require rules.is_valid_request(request), are_left(rooms, request, placements)
-  require is_job_for(job, request, sign_offs)
-  require has_no_seat(rooms, job)
-  require is_refusal_of(refusal, request.zones, rooms, job)
-  claim rules.is_true_reason(refusal.reason, job.lot, request, sign_offs, placements)
-
-  if refusal.ready_by is none {
-    prove every at, slot in request.slots { rooms[at].grams_left <= slot.weight_limit }
-    short_gaps_leave_no_seat(request, sign_offs, placements, rooms, job, Int.min_value())
-  } else {
-    short_gaps_leave_no_seat(request, sign_offs, placements, rooms, job, rules.ready_time(job.lot))
-  }
-}
-
-proof fn queue_is_in_turn(lots: [Lot], queue: [Lot]) {
-  require rules.are_distinct(lots.map(lot => lot.id))
-  require queue.sorted((a, b) => a.due < b.due), keeps_ties(queue, lots, (a, b) => a.due < b.due)
-  claim every j in 0..queue.size {
-    every i in 0..j { rules.goes_before(lots, queue[i].id, queue[j].id) }
-  } by {
-    tied_items_kept_order(queue, lots, i, j, (a, b) => a.due < b.due)
-  }
-}
-
-proof fn all_are_ahead(lots: [Lot], placements: [Placement], id: Text) {
-  require every placed in placements { rules.goes_before(lots, placed.lot, id) }
-  claim rules.those_ahead_of(id, lots, placements) == placements
-}
-
-proof fn refusal_is_exact(
-  request: Request,
-  sign_offs: [SignOff],
-  placements: [Placement],
-  rooms: [Room],
-  job: Job,
-  refusal: Refusal,
-) {
-  require rules.is_valid_request(request), are_left(rooms, request, placements)
-  require is_job_for(job, request, sign_offs)
-  require has_no_seat(rooms, job)
-  require is_refusal_of(refusal, request.zones, rooms, job)
-  require rules.is_true_reason(refusal.reason, job.lot, request, sign_offs, placements)
-  claim rules.is_exact_refusal(refusal, job.lot, request, sign_offs, placements)
-
-  if refusal.ready_by is some(latest) {
-    short_gaps_leave_no_seat(request, sign_offs, placements, rooms, job, latest + 1)
-  }
-}
-
-// A new placement comes after the turn of each lot that's been refused, so it doesn't count.
-proof fn refusals_stay_exact(
-  request: Request,
-  sign_offs: [SignOff],
-  plan: Plan,
-  placed: Placement,
-) {
-  require rules.refuses_exactly(request, sign_offs, plan)
-  require is_all_ahead_of(placed.lot, request.lots, plan)
-  claim every refusal in plan.refusals {
-    every lot in request.lots {
-      if lot.id == refusal.lot {
-        rules.is_exact_refusal(
-          refusal,
-          lot,
-          request,
-          sign_offs,
-          rules.those_ahead_of(lot.id, request.lots, plan.placements + [placed]),
-        )
-      }
-    }
+  if every gap in @rooms[at].gaps { stay.start < gap.start or gap.end < stay.end } {
+    short_gaps_hold_no_stay(@rooms[at].gaps, stay)
   }
 }
