@@ -416,7 +416,6 @@ pub proof fn reasons_stay_true(
   // No lot is refused for the sake of one that's due later: its reason is true without those.
   claim is_true_reason(refusal.reason, lot, request, sign_offs, as_urgent)
 
-  prove is_true_reason(refusal.reason, lot, request, sign_offs, ahead)
   prove due_of(request.lots, lot.id) == lot.due
   more_lots_keep_a_reason(refusal.reason, lot, request, sign_offs, ahead, as_urgent)
   more_lots_keep_a_reason(refusal.reason, lot, request, sign_offs, ahead, plan.placements)

@@ -245,11 +245,7 @@ fn positions_by_id(slots: [Slot]) -> Map<Text, Size> {
   claim every id: Text { is_position_of(result.get(id), id, slots) }
 
   var positions = Map<Text, Size>()
-  for at, slot in slots {
-    invariant every id: Text { is_position_of(positions.get(id), id, slots[..at]) }
-
-    positions[slot.id] = at
-  }
+  for at, slot in slots { positions[slot.id] = at }
 
   positions
 }

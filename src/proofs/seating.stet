@@ -200,6 +200,7 @@ proof fn sorting_makes_a_queue(queue: [Lot], lots: [Lot]) {
   require queue.sorted((a, b) => a.due < b.due), keeps_ties(queue, lots, (a, b) => a.due < b.due)
   claim is_queue_of(queue, lots)
 
+  // Lots that are due at the same minute keep their order, since the sort is stable.
   prove every j in 0..queue.size {
     every i in 0..j { rules.goes_before(lots, queue[i].id, queue[j].id) }
   } by {
@@ -390,6 +391,7 @@ proof fn Turn.reason_is_true(self, refusal: Refusal) {
     prove every at, slot in @request.slots { @rooms[at].grams_left <= slot.weight_limit }
     @short_gaps_leave_no_seat(Int.min_value())
   } else {
+    // This reason only rules out the seats that the lot is ready for.
     @short_gaps_leave_no_seat(rules.ready_time(@job.lot))
   }
 }
