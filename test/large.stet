@@ -82,7 +82,7 @@ fn plan_and_check(request: Request) -> Plan {
     busy_until[placed.slot] = placed.end + (slot.changeover else 0)
     if slot.changeover is not none { loads[placed.slot] = 0 }
     loads.get_or_insert(placed.slot, 0) += lot.weight
-    insist(loads.get_or_insert(placed.slot, 0) <= 250_000, "weight")
+    insist(loads.get_or_insert(placed.slot, 0) <= slot.weight_limit, "weight")
   }
 
   plan

@@ -3,15 +3,7 @@
 # package that imports this one has to be accepted. This package's own proofs show neither, since an
 # importer proves the guards again for itself.
 set -e
-
-package=$PWD
-work=$(mktemp -d)
-trap 'rm -rf "$work"' EXIT
-mkdir -p "$work/program/src" "$work/counter"
-cp "$package/package.stet" "$work/program"
-cp "$package/package.stet" "$work/counter"
-cd "$work/program"
-stet add "$package" shop/ovenslots
+. test/support/new_program.sh
 
 # Releases and runs a program that plans one lot by the given call.
 release_with() {
@@ -44,7 +36,9 @@ END
 release_with 'ovenslots.assign(request)'
 release_with 'ovenslots.assign_above_rating(request, [])'
 
-cat > ../counter/counter.stet <<'END'
+mkdir "$work/counter"
+cp "$package/package.stet" "$work/counter"
+cat > "$work/counter/counter.stet" <<'END'
 pub module
 
 import shop/ovenslots { Request, RequestError }
@@ -53,4 +47,4 @@ pub fn count_seated(request: Request) -> Int fails RequestError uses nothing {
   ovenslots.assign(request).placements.size
 }
 END
-stet add ../counter shop/counter
+stet add "$work/counter" shop/counter

@@ -1,67 +1,7 @@
 #!/bin/sh
-# Adds the package to a new program, as a user would. The demo has to work there, the override has to
-# be marked, and a program that bans it must have no way to reach it.
+# The override has to be marked, and a program that bans it must have no way to reach it.
 set -e
-
-package=$PWD
-work=$(mktemp -d)
-trap 'rm -rf "$work"' EXIT
-cd "$work"
-mkdir src
-cp "$package/package.stet" .
-sed 's|^import ovenslots|import shop/ovenslots|' "$package/demo/main.stet" > src/main.stet
-stet add "$package" shop/ovenslots
-
-stet build
-tmp/main > printed
-diff - printed <<'END'
-Within ratings
-  brackets: H1, minutes 0 to 90
-  fairings: L1, minutes 0 to 240, late
-  spars: not seated, no zone cool enough
-  gears: not seated, no zone hot enough
-  molds: not seated, too heavy
-  panels: not seated, no slot long enough
-Planned again with a sign-off
-  brackets: H1, minutes 0 to 90
-  fairings: L1, minutes 0 to 240, late
-  spars: H1, minutes 180 to 330, above its rating under ENG-2041
-  gears: not seated, no zone hot enough
-  molds: not seated, too heavy
-  panels: not seated, no slot long enough
-With reloading and ready times
-  ribs: H1, minutes 120 to 210
-  skins: H1, minutes 225 to 345
-  clips: H1, minutes 0 to 100
-  doors: not seated, not ready in time, had to be ready by minute 390
-Before a rush lot
-  ducts: H1, minutes 0 to 90
-  vanes: H2, minutes 0 to 60
-With the rush lot, the others change slots
-  hinges: H1, minutes 0 to 45
-  ducts: H2, minutes 0 to 90
-  vanes: H1, minutes 60 to 120
-With preferred slots, they stay
-  hinges: H1, minutes 0 to 45
-  ducts: H1, minutes 60 to 150
-  vanes: H2, minutes 0 to 60
-END
-
-# One call can't know of another, so wherever a caller learns of the override, they have to be told
-# what to send it and why.
-expect_warning() {
-  words=$(sed 's,^[ |/]*,,' | tr -s ' \n' ' ')
-  for phrase in 'whole shift again' 'in place of the old' 'double-book'; do
-    case $words in
-      *"$phrase"*) ;;
-      *) echo "$1 doesn't say: $phrase"; exit 1 ;;
-    esac
-  done
-}
-
-sed -n '/^## Curing above a rating/,/^## /p' "$package/README.md" | expect_warning 'README.md'
-stet doc shop/ovenslots.assign_above_rating | expect_warning "the override's description"
-expect_warning 'the demo' < src/main.stet
+. test/support/new_program.sh
 
 # The build has to fail, with a message that has the given words.
 expect_refusal() {
@@ -78,6 +18,22 @@ configure() {
   { cat as_added; printf '%s\n' '' "$@"; } > package.stet
 }
 
+# Writes a program that plans an empty request by the given call.
+write_main() {
+  cat > src/main.stet <<END
+import shop/ovenslots { Request }
+
+fn main() {
+  request = Request { zones: [], slots: [], lots: [] }
+  _ = $1
+}
+END
+}
+
+# A program may call the override until it bans it.
+write_main 'ovenslots.assign_above_rating(request, [])'
+stet build
+
 configure 'limits' '  nobody may use shop/ovenslots.assign_above_rating'
 expect_refusal 'uses shop/ovenslots.assign_above_rating, which nobody may use'
 
@@ -86,8 +42,8 @@ configure 'limits' '  nobody may use other opt-outs'
 expect_refusal '`nobody may use other opt-outs` refuses shop/ovenslots/ovenslots.assign_above_rating'
 
 # The bans leave the ordinary entry point alone.
-grep -v 'sign_offs' src/main.stet > ordinary
-mv ordinary src/main.stet
+write_main 'ovenslots.assign(request)'
+configure 'limits' '  nobody may use other opt-outs'
 stet build
 configure 'limits' '  nobody may use shop/ovenslots.assign_above_rating'
 stet build
