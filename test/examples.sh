@@ -1,7 +1,24 @@
 #!/bin/sh
-# The demo has to work in a user's program, and print what it's meant to show.
+# README.md's examples and the demo have to work in a user's program, and print what they're meant to.
 set -e
 . test/support/new_program.sh
+
+# Prints README.md's nth block of the given kind. Each `stet` block is a whole program, and the `text`
+# block after it is what that prints.
+readme_block() {
+  awk -v fence="\`\`\`$1" -v n="$2" '
+    $0 == "```" { inside = 0 }
+    inside { print }
+    $0 == fence { inside = (++seen == n) }
+  ' "$package/README.md"
+}
+
+examples=$(grep -c '^```stet$' "$package/README.md")
+for n in $(seq "$examples"); do
+  readme_block stet "$n" > src/main.stet
+  stet run > printed
+  readme_block text "$n" | diff - printed
+done
 
 sed 's|^import ovenslots|import shop/ovenslots|' "$package/demo/main.stet" > src/main.stet
 stet build
