@@ -176,9 +176,9 @@ Unicode's word for which characters are visible.
 ## What's only tested
 - Tests compare whole plans with those of a slow planner that tries every minute, in small random shops. That
   covers how ties are broken, and whether a lot gets `too_heavy` or `no_slot_long_enough` if both are true.
-- Other tests plan a shop again with one change. A preference or a sign-off that isn't used changes nothing,
-  a plan stays the same if each lot prefers the slot that it was given, and a lot that's ready by its
-  `ready_by` is seated.
+- Other tests plan a shop again with one change. Sign-offs change nothing if `assign` seats all of their
+  lots, and a preference changes nothing unless its lot goes in that slot. A plan stays the same if each lot
+  prefers the slot that it was given, and a refused lot is seated if it's made ready at its `ready_by`.
 - The words of each reason and error are tested, and so is the rule that a sign-off below the rating is the
   last fault to be reported.
 - Scripts check that these examples run, that the override can be banned and needs its grant, and that a
